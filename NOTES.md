@@ -1,0 +1,14 @@
+# Notes
+
+## Open questions
+- **Do differences and quotients count as sums and products?** We say yes, so `9 − (5 − 2)`, `9 + 2 − 5` and `9 − 5 + 2` are one solution, and so are `12 ÷ (6 ÷ 3)` and `12 × 3 ÷ 6`. Nothing else is merged: `2 + 2` and `2 × 2` are two solutions, as are `7 × 1` and `7 ÷ 1`.
+- **What makes a solution easy?** We take the order in which the operations are taught: +, −, ×, ÷. A solution's grade, from 1 to 4, is that of the hardest one that it uses. The number of steps only breaks ties.
+
+## Rules that must always hold
+1. Every answer on a key really makes the price, and uses each tag at most once.
+2. Every step comes to a positive whole number.
+3. A pupil never finds a way that the key has missed.
+4. Reordered or rebracketed sums and products count as one solution, and nothing else does.
+5. A price's grade is that of its easiest solution: nobody can make it with easier operations.
+6. A price that the program chooses can be made, and in only a few ways.
+7. A card doesn't give its answer away, and is never saved without its key.
