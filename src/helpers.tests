@@ -1,0 +1,43 @@
+// Reads expressions as a pupil would, so that tests can be written as text and can check what's
+// printed. It does its own arithmetic.
+import ./expression { Expression, Operation }
+
+pub fn parse(text: Str) -> Expression {
+  spaced = text.replace("(", "( ").replace(")", " )")
+  var words = spaced.words().map(word => "{word}").reversed()
+  whole = parse_run(edit words, is_scaling: false)
+  if not words.is_empty() { panic("something follows the expression") }
+  whole
+}
+
+fn parse_run(edit words: List<Text>, is_scaling: Bool) -> Expression {
+  var left = parse_operand(edit words, is_scaling)
+  loop {
+    operation = Operation.all.first_where(each => words.last() == each.sign) else return left
+    if operation.is_scaling != is_scaling { return left }
+    _ = words.pop()
+    right = parse_operand(edit words, is_scaling)
+    value = calculate(left.value(), operation, right.value()) else panic("a step isn't allowed")
+    left = :step(operation, Frozen.of(left), Frozen.of(right), value)
+  }
+}
+
+fn parse_operand(edit words: List<Text>, is_scaling: Bool) -> Expression {
+  if not is_scaling { return parse_run(edit words, is_scaling: true) }
+  word = words.pop() else panic("an operand is missing")
+  if word != "(" { return :tag(word.to_int() else panic("expected a number")) }
+  inside = parse_run(edit words, is_scaling: false)
+  if words.pop() != ")" { panic("a bracket isn't closed") }
+  inside
+}
+
+pub fn calculate(left: Int, operation: Operation, right: Int) -> Int? {
+  value = match operation {
+    :add => left + right
+    :subtract => left - right
+    :multiply => left * right
+    :divide => left / right
+  }
+
+  if value < 1 or (operation == :divide and value * right != left) { none } else { value }
+}
