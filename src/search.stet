@@ -1,0 +1,202 @@
+// Builds every legal expression from some tags: first each way to lay tags out in a row, and then
+// each way to put operations and brackets into that row.
+import ./expression { Expression, Operation, is_legal }
+
+// The tags that an expression uses, from left to right.
+pub spec fn tags_in(expression: Expression) -> [Int] {
+  claim result.size >= 1
+
+  match expression {
+    :tag(value) => [value]
+    :step(_, left, right, _) => tags_in(left.value) + tags_in(right.value)
+  }
+}
+
+// Whether no number is in the row more often than it's on a tag.
+pub spec fn is_drawn_from(row: [Int], tags: [Int]) -> Bool {
+  every number in row { row.count_of(number) <= tags.count_of(number) }
+}
+
+// Whether a pupil who holds these tags may write this expression.
+pub spec fn is_allowed(expression: Expression, tags: [Int]) -> Bool {
+  is_legal(expression) and is_drawn_from(tags_in(expression), tags)
+}
+
+pub fn expressions(tags: [Int]) -> List<Expression> {
+  require every tag in tags { tag >= 1 }
+  claim if succeeds {
+    every found in result { is_allowed(found, tags) }
+  }
+
+  claim if succeeds {
+    every written: Expression {
+      if is_allowed(written, tags) { result.has(written) }
+    }
+  }
+
+  all_rows = rows(tags)
+  var found = List<Expression>()
+  for at, row in all_rows {
+    invariant every written in found { is_allowed(written, tags) }
+    invariant every written: Expression {
+      if is_legal(written) and all_rows[..at].has(tags_in(written)) { found.has(written) }
+    }
+
+    prove every tag in row { tags.count_of(tag) >= 1 and tag >= 1 }
+    found.append(expressions_in_order(row))
+  }
+
+  prove every written: Expression {
+    if is_allowed(written, tags) { found.has(written) }
+  } by {
+    prove is_drawn_from(tags_in(written), tags)
+    prove every tag in tags_in(written) { 1 <= tag <= Int.max_value() }
+    drawn_is_no_longer(tags_in(written), tags)
+    prove tags_in(written).size <= tags.size
+    prove all_rows.has(tags_in(written))
+  }
+
+  found
+}
+
+// Every way to lay out some of the tags, or none. Swapping equal tags doesn't make a new row.
+fn rows(tags: [Int]) -> List<List<Int>> {
+  claim every row in result { is_drawn_from(row, tags) }
+  claim every row: [Int] {
+    if is_drawn_from(row, tags) { result.has(row) }
+  }
+
+  var found: List<List<Int>> = [[]]
+  for at, first in tags {
+    invariant every row in found { is_drawn_from(row, tags) }
+    invariant every row: [Int] {
+      if is_drawn_from(row, tags) and (row.size == 0 or tags[..at].has(row[0])) { found.has(row) }
+    }
+
+    if tags[..at].has(first) { continue }
+    var others = copy tags
+    _ = others.remove(at)
+    longer = rows(others).map(rest => [first] + rest)
+    prove every row: [Int] {
+      if is_drawn_from(row, tags) and row.size > 0 and row[0] == first { longer.has(row) }
+    } by {
+      prove row == [first] + row[1..]
+      prove is_drawn_from(row[1..], others)
+    }
+
+    found.append(longer)
+  }
+
+  prove every row: [Int] {
+    if is_drawn_from(row, tags) and row.size > 0 { row.count_of(row[0]) >= 1 and tags.has(row[0]) }
+  }
+
+  found
+}
+
+// Every legal expression that uses the whole row, from left to right.
+fn expressions_in_order(row: [Int]) -> List<Expression> {
+  proved require every tag in row { tag >= 1 }
+  claim if succeeds {
+    every found in result { is_legal(found) and tags_in(found) == row }
+  }
+
+  claim if succeeds {
+    every written: Expression {
+      if is_legal(written) and tags_in(written) == row { result.has(written) }
+    }
+  }
+
+  if row is [only] { return [:tag(only)] }
+  var found = List<Expression>()
+  for cut in 1..row.size {
+    invariant every written in found { is_legal(written) and tags_in(written) == row }
+    invariant every written: Expression {
+      if is_legal(written)
+          and tags_in(written) == row
+          and written is :step(_, left, _, _)
+          and tags_in(left.value).size < cut {
+        found.has(written)
+      }
+    }
+
+    lefts = expressions_in_order(row[..cut])
+    rights = expressions_in_order(row[cut..])
+    found.append(steps_between(lefts, rights))
+  }
+
+  found
+}
+
+spec fn is_step_between(written: Expression, lefts: [Expression], rights: [Expression]) -> Bool {
+  is_legal(written)
+    and written is :step(_, left, right, _)
+    and lefts.has(left.value)
+    and rights.has(right.value)
+}
+
+// Every legal step that has one of `lefts` on its left and one of `rights` on its right.
+fn steps_between(lefts: [Expression], rights: [Expression]) -> List<Expression> {
+  proved require every left in lefts { is_legal(left) }
+  proved require every right in rights { is_legal(right) }
+  claim if succeeds {
+    every found in result { is_step_between(found, lefts, rights) }
+  }
+
+  claim if succeeds {
+    every written: Expression {
+      if is_step_between(written, lefts, rights) { result.has(written) }
+    }
+  }
+
+  var found = List<Expression>()
+  for i, left in lefts {
+    invariant every written in found { is_step_between(written, lefts, rights) }
+    invariant every written: Expression {
+      if is_step_between(written, lefts[..i], rights) { found.has(written) }
+    }
+
+    for j, right in rights {
+      invariant every written in found { is_step_between(written, lefts, rights) }
+      invariant every written: Expression {
+        if is_step_between(written, lefts[..i], rights)
+            or is_step_between(written, [left], rights[..j]) {
+          found.has(written)
+        }
+      }
+
+      add_steps(edit found, left, right)
+    }
+  }
+
+  found
+}
+
+fn add_steps(edit found: List<Expression>, left: Expression, right: Expression) {
+  proved require is_legal(left), is_legal(right)
+  claim if succeeds {
+    every written: Expression {
+      found.has(written) == ((old found).has(written) or is_step_between(written, [left], [right]))
+    }
+  }
+
+  shared_left = Frozen.of(left)
+  shared_right = Frozen.of(right)
+  for operation in Operation.all {
+    if operation.apply(left.value(), right.value()) is some(value) {
+      found.push(:step(operation, shared_left, shared_right, value))
+    }
+  }
+}
+
+proof fn drawn_is_no_longer(row: [Int], tags: [Int]) {
+  require is_drawn_from(row, tags)
+  claim row.size <= tags.size
+
+  if row.size > 0 {
+    count_of_positive(row, row[0])
+    count_of_positive(tags, row[0])
+    prove row == [row[0]] + row[1..]
+    if tags.find(row[0]) is some(at) { drawn_is_no_longer(row[1..], tags.without(at)) }
+  }
+}
