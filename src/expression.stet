@@ -75,6 +75,13 @@ pub fn Expression.text(self) -> Text {
   "{left_text} {operation.sign} {right_text}"
 }
 
+// The pairs of brackets in `text`.
+pub fn Expression.bracket_count(self) -> Int {
+  :step(operation, left, right, _) = self else return 0
+  around = [left.needs_brackets_before(operation), right.needs_brackets_after(operation)]
+  around.count(is_needed => is_needed) + left.bracket_count() + right.bracket_count()
+}
+
 fn Expression.bracketed_if(self, is_needed: Bool) -> Text {
   if is_needed { "({@text()})" } else { @text() }
 }

@@ -18,4 +18,5 @@ test "only the brackets that matter are written" {
   expect parse("((9 − 2) + (3 × 4))").text() == "9 − 2 + 3 × 4"
   text = each("7", "(9 − 2) × 3", "9 − (5 − 2)", "9 + (5 + 2)", "12 ÷ (6 ÷ 3)", "8 ÷ (1 + 3) × 5")
   expect parse(text).text() == text
+  expect parse(text).bracket_count() == text.count("(")
 }
