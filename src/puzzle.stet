@@ -1,0 +1,131 @@
+// A price to make from some tags, with one expression for each really different way to make it.
+import ./expression { Expression }
+import ./grade { Grade, effort, grade_of, needs_only }
+import ./search { is_allowed }
+import ./shape { shape }
+
+pub const max_tags = 5
+
+pub type Positive = Int where it >= 1, "has to be at least 1"
+pub type Tags = List<Positive> where 1 <= it.size <= max_tags, "give one to five tags"
+
+pub spec fn is_solution(written: Expression, tags: [Int], price: Int) -> Bool {
+  is_allowed(written, tags) and written.value() == price
+}
+
+// The solutions go from easy to hard.
+pub type Puzzle {
+  pub readonly tags: List<Int>,
+  pub readonly price: Int,
+  pub readonly solutions: List<Expression>,
+}
+  claim @solutions.size >= 1
+  claim every listed in @solutions { is_solution(listed, @tags, @price) }
+
+  // No way is missed, and none is listed twice.
+  claim every written: Expression {
+    if is_solution(written, @tags, @price) { is_listed(written, @solutions) }
+  }
+  claim has_no_repeats(@solutions)
+
+  claim every written: Expression {
+    if is_solution(written, @tags, @price) { grade_of(@solutions[0]) <= grade_of(written) }
+  }
+
+spec fn is_listed(written: Expression, solutions: [Expression]) -> Bool {
+  any listed in solutions { shape(listed) == shape(written) }
+}
+
+spec fn has_no_repeats(solutions: [Expression]) -> Bool {
+  every i in 0..solutions.size {
+    every j in 0..i { shape(solutions[i]) != shape(solutions[j]) }
+  }
+}
+
+pub fn Puzzle.grade(self) -> Grade {
+  // The operations of this grade are enough, and nobody can do it with those of a lower one.
+  claim any listed in @solutions { needs_only(listed, result) }
+  claim every written: Expression {
+    if result > 1 and is_solution(written, @tags, @price) { not needs_only(written, result - 1) }
+  }
+
+  grade_of(@solutions[0])
+}
+
+// Returns a puzzle for each price from `low` to `high` that the tags can make, in no set order.
+pub fn puzzles_between(tags: Tags, low: Int, high: Int) -> List<Puzzle> {
+  claim if succeeds {
+    every found in result { found.tags == tags and low <= found.price <= high }
+  }
+
+  claim if succeeds {
+    every written: Expression {
+      if is_allowed(written, tags) and low <= written.value() <= high {
+        any found in result { found.price == written.value() }
+      }
+    }
+  }
+
+  in_range = search.expressions(tags).filter(found => low <= found.value() <= high)
+  var puzzles = List<Puzzle>()
+  for price, ways in in_range.group_by(found => found.value()) {
+    puzzles.push(Puzzle { tags, price, solutions: easiest_of_each_shape(ways) })
+  }
+
+  puzzles
+}
+
+// Returns none if the tags can't make the price.
+pub fn solve(tags: Tags, price: Int) -> Puzzle? {
+  claim if succeeds and result is some(found) { found.tags == tags and found.price == price }
+  claim if succeeds and result is none {
+    every written: Expression { not is_solution(written, tags, price) }
+  }
+
+  puzzles_between(tags, price, price).first()
+}
+
+fn easiest_of_each_shape(ways: [Expression]) -> List<Expression> {
+  claim every kept in result { ways.has(kept) }
+  claim every way in ways { is_listed(way, result) }
+  claim has_no_repeats(result)
+  claim every way in ways { result.size >= 1 and grade_of(result[0]) <= grade_of(way) }
+
+  ranked = ways.map(way => (effort(way), way)).sorted_by(pair => pair.0)
+  prove every pair in ranked { pair.0.0 == grade_of(pair.1) and ways.has(pair.1) }
+  prove every pair in ranked { ranked[0].0.0 <= pair.0.0 }
+  easiest_first = ranked.map(pair => pair.1)
+  prove every way in ways { easiest_first.has(way) }
+  prove every way in easiest_first {
+    ways.has(way) and grade_of(easiest_first[0]) <= grade_of(way)
+  }
+
+  first_of_each_shape(easiest_first)
+}
+
+fn first_of_each_shape(ways: [Expression]) -> List<Expression> {
+  claim every kept in result { ways.has(kept) }
+  claim every way in ways { is_listed(way, result) }
+  claim has_no_repeats(result)
+  claim if ways.size >= 1 { result.size >= 1 and result[0] == ways[0] }
+
+  var seen = Set<Text>(), kept = List<Expression>()
+  for at, way in ways {
+    invariant every listed in kept { seen.has(shape(listed)) }
+    invariant every key in seen {
+      any listed in kept { shape(listed) == key }
+    }
+
+    invariant every earlier in ways[..at] { is_listed(earlier, kept) }
+    invariant has_no_repeats(kept)
+    invariant if at == 0 {
+      seen.size == 0 and kept.size == 0
+    } else {
+      kept.size >= 1 and kept[0] == ways[0]
+    }
+
+    if seen.add(shape(way)) { kept.push(way) }
+  }
+
+  kept
+}
