@@ -2,7 +2,7 @@
 import ./expression { Expression }
 
 // How many of +, −, × and ÷ a pupil has to know, given that they're taught in that order.
-pub type Grade = Int where 1 <= it <= 4
+pub type Grade = Int where 1 <= it <= 4, "has to be from 1 to 4"
 
 pub const all_grades: List<Grade> = [1, 2, 3, 4]
 

@@ -5,10 +5,12 @@ import system
 import ./expression { TooLarge }
 import ./puzzle { Positive, Tags }
 import ./report
+import ./targets { Wishes }
 
 // Makes puzzles in which a few numbered tags have to reach a price by +, −, × and ÷.
 type Command =
-  | solve(tags: Tags, Solve)  // print every really different way to make a price
+  | solve(tags: Tags, Solve)     // print every really different way to make a price
+  | targets(tags: Tags, Wishes)  // list the prices that have few solutions, with their grades
 
 data Solve {
   price: Positive,  // the number to make
@@ -20,6 +22,8 @@ Solve is cli.Cli { price as "-p --price N" }
 // The request was valid, but there's no such puzzle.
 data NoPuzzle { message: Text }
 
+const widening_hint = "Try other tags, a higher --max-ways or a wider range of prices"
+
 fn print(text: Str) { io.with_stdout(add => add(text)) }
 
 fn solve(tags: Tags, options: Solve) {
@@ -29,9 +33,16 @@ fn solve(tags: Tags, options: Solve) {
   print(report.solutions(found))
 }
 
+fn list_targets(tags: Tags, wishes: Wishes) {
+  found = targets.targets(tags.sorted(), wishes)
+  if found.is_empty() { fail NoPuzzle { message: "no price fits. {widening_hint}" } }
+  print(report.targets(found))
+}
+
 fn run(command: Command) {
   match command {
     :solve(tags, options) => solve(tags, options)
+    :targets(tags, wishes) => list_targets(tags, wishes)
   }
 }
 

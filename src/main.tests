@@ -38,6 +38,25 @@ test "tags and prices are positive, and there are one to five tags" with scenari
   })
 }
 
+test "targets lists the prices that fit" with scenarios {
+  expected = """
+    price  grade  ways  easiest
+       12      1     1  2 + 3 + 7
+        8      2     2  3 − 2 + 7
+       11      3     1  2 × 7 − 3
+       13      3     1  2 × 3 + 7
+
+    """
+  with_tool(() => {
+    expect run_command("targets 7 3 2 --min-price 8 --max-price 13")
+      == CommandResult { stdout: expected }
+    expect run_command("targets 2 3") == refusal(1, "no price fits. {widening_hint}")
+    expect run_command("targets 2 3 --grade 5").exit_code == 2
+    expect run_command("targets 2 3 --min-price 9 --max-price 8")
+      == refusal(2, "--min-price is above --max-price (see --help)")
+  })
+}
+
 test "a reader that goes away ends the tool with 141" with scenarios {
   with_tool(() => {
     process = start_command("solve 2 4 6 -p 12")

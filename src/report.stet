@@ -1,4 +1,5 @@
 // What the commands print.
+import unicode
 import ./grade { grade_of }
 import ./puzzle { Puzzle }
 
@@ -13,4 +14,13 @@ pub fn solutions(puzzle: Puzzle) -> Text {
     "{puzzle.price} from {tag_list(puzzle.tags)}: {way_count(puzzle)}, grade {puzzle.grade()}"
   lines = puzzle.solutions.map(way => "  grade {grade_of(way)}  {way.text()}\n")
   "{heading}\n{lines.join("")}"
+}
+
+pub fn targets(puzzles: [Puzzle]) -> Text {
+  var rows: List<List<Text>> = [["price", "grade", "ways", "easiest"]]
+  for each in puzzles {
+    rows.push(["{each.price}", "{each.grade()}", "{each.solutions.size}", each.solutions[0].text()])
+  }
+
+  unicode.format_table(rows, [:right, :right, :right])
 }
