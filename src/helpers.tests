@@ -1,7 +1,18 @@
-// Reads expressions as a pupil would, so that tests can be written as text and can check what's
-// printed. It does its own arithmetic.
 import ./expression { Expression, Operation }
+import ./puzzle { Puzzle, Tags }
 
+pub fn solved(tags: Tags, price: Int) -> Puzzle {
+  puzzle.solve(tags, price) else panic("it can't be made")
+}
+
+// The words that a picture shows, in the order in which they're drawn.
+pub fn shown(svg: Str) -> List<Text> {
+  svg.split_text("</text>")
+    .filter_map(part => part.cut_last('>').1.map(words => "{words}"))
+    .filter(words => not words.is_blank())
+}
+
+// Reads an expression as a pupil would, with its own arithmetic.
 pub fn parse(text: Str) -> Expression {
   spaced = text.replace("(", "( ").replace(")", " )")
   var words = spaced.words().map(word => "{word}").reversed()

@@ -1,4 +1,4 @@
-fn solved(tags: Tags, price: Int) -> Puzzle { solve(tags, price) else panic("it can't be made") }
+import ./helpers { solved }
 
 fn ways(tags: Tags, price: Int) -> List<Text> {
   solved(tags, price).solutions.map(way => way.text())
