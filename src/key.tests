@@ -1,0 +1,19 @@
+import ./helpers { shown, solved }
+
+test "a key shows each way as a tree, with its calculation below" {
+  expect shown(draw(solved([2, 3, 7], 8))).join(" | ")
+    == [
+      "Key: 8 from 2, 3, 7 | Grade 2 · 2 ways, not counting rearrangements",
+      "Way 1 | 3 | 2 | − | 1 | 7 | + | 8 | 3 − 2 + 7 = 8",
+      "Way 2 | 2 | 7 | 3 | − | 4 | × | 8 | 2 × (7 − 3) = 8",
+    ].join(" | ")
+}
+
+test "a key is the size of a card, and grows rather than leave a way out" {
+  expect draw(solved([2, 3, 7, 8, 25], 113)).contains(`viewBox="0 0 840 594"`)
+  expect draw(solved([7], 7)).contains(`viewBox="0 0 840 594"`)
+
+  crowded = solved([1, 2, 3, 4, 6], 6)
+  captions = shown(draw(crowded)).filter(words => words.ends_with(" = 6"))
+  expect captions == crowded.solutions.map(way => "{way.text()} = 6")
+}
