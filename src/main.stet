@@ -1,10 +1,11 @@
-// The command line. This is the only module that reads arguments, prints or saves.
+// The command line: its options, its messages and its exit codes.
 import cli
 import io
 import system
 import ./expression { TooLarge }
 import ./puzzle { Positive, Tags }
 import ./report
+import ./saving
 import ./targets { Wishes }
 
 // Makes puzzles in which a few numbered tags have to reach a price by +, −, × and ÷.
@@ -14,10 +15,11 @@ type Command =
 
 data Solve {
   price: Positive,  // the number to make
+  out: cli.File?,   // also save a card and its key in this folder
 }
 
 Command is cli.Cli
-Solve is cli.Cli { price as "-p --price N" }
+Solve is cli.Cli { price as "-p --price N", out as "-o --out FOLDER" }
 
 // The request was valid, but there's no such puzzle.
 data NoPuzzle { message: Text }
@@ -30,6 +32,7 @@ fn solve(tags: Tags, options: Solve) {
   found = puzzle.solve(tags.sorted(), options.price)
     else fail NoPuzzle { message: "{options.price} can't be made from {report.tag_list(tags)}" }
 
+  if options.out is some(folder) { _ = saving.save(folder.path(), found) }
   print(report.solutions(found))
 }
 

@@ -1,5 +1,8 @@
 // These tests run the real main on a simulated machine.
-import server/scenarios { CommandResult, run_command, start_command }
+import server/scenarios { CommandResult, read_file, run_command, start_command, write_file }
+import ./card
+import ./helpers { solved }
+import ./key
 
 fn with_tool(scene: fn()) { scenarios.run(main, autostart: false, scene) }
 
@@ -35,6 +38,22 @@ test "tags and prices are positive, and there are one to five tags" with scenari
   with_tool(() => {
     refused = run_command("solve {arguments}")
     expect refused.exit_code == 2 and refused.stdout == ""
+  })
+}
+
+test "solve saves a card and its key" with scenarios {
+  with_tool(() => {
+    expect run_command("solve 7 3 2 -p 8 --out week/one") == run_command("solve 7 3 2 -p 8")
+    expect read_file("week/one/grade2-8-from-2-3-7.card.svg") == card.draw(solved([2, 3, 7], 8))
+    expect read_file("week/one/grade2-8-from-2-3-7.key.svg") == key.draw(solved([2, 3, 7], 8))
+  })
+}
+
+test "a card isn't saved if its key can't be" with scenarios {
+  with_tool(() => {
+    write_file("week/grade2-8-from-2-3-7.key.svg/in-the-way", "")
+    expect run_command("solve 7 3 2 -p 8 --out week").exit_code == 3
+    expect read_file("week/grade2-8-from-2-3-7.card.svg") is none
   })
 }
 
