@@ -1,0 +1,52 @@
+import random
+import ./helpers { solved }
+
+const usual = Wishes { grade: none }
+
+fn grades(pack: [Puzzle]) -> List<Int> { pack.map(each => Int(each.grade())) }
+
+fn are_different(pack: [Puzzle]) -> Bool {
+  Set.of(pack.map(each => (each.tags, each.price))).size == pack.size
+}
+
+test "a pack has each grade equally often, from easy to hard" {
+  var rng = random.new(each(0..5))
+  expect grades(from_deals(each(3, 4), usual, 8, edit rng)) == [1, 1, 2, 2, 3, 3, 4, 4]
+  expect grades(from_tags([2, 7, 12, 25], usual, 4, edit rng)) == [1, 2, 3, 4]
+}
+
+test "other grades fill in for one that runs out" {
+  var rng = random.new(1)
+  expect grades(from_tags([2, 3, 7], usual, 4, edit rng)) == [1, 3, 3, 3]
+}
+
+test "a pack that's asked for too much has every target once" {
+  var rng = random.new(1)
+  expect from_tags([2, 7, 12, 25], usual, 1000, edit rng) == targets([2, 7, 12, 25], usual)
+
+  // Two tags from the deck only add up to 10 as 2 + 8, 3 + 7 or 4 + 6.
+  tens = from_deals(2, Wishes { max_price: 10, grade: 1 }, 1000, edit rng)
+  expect tens.map(each => each.tags).sorted() == [[2, 8], [3, 7], [4, 6]]
+}
+
+type Few = Int where 1 <= it <= 6
+type SmallHand = Int where 2 <= it <= 4
+
+test "every card is different, and fits the wishes" (
+  seed: u8,
+  size: SmallHand,
+  count: Few,
+  max_ways: Few,
+  grade: Grade?,
+) {
+  set_time_limit(120s)
+  var rng = random.new(seed)
+  pack = from_deals(size, Wishes { min_price: 4, max_price: 60, max_ways, grade }, count, edit rng)
+  expect pack.size == count and are_different(pack)
+  for card in pack {
+    expect card == solved(card.tags.map(tag => Positive(tag)), card.price)
+      and card.tags.size == size
+    expect 4 <= card.price <= 60 and card.solutions.size <= max_ways
+    expect grade is none or grade == card.grade()
+  }
+}
