@@ -1,9 +1,11 @@
 // The command line: its options, its messages and its exit codes.
 import cli
 import io
+import random
 import system
 import ./expression { TooLarge }
-import ./puzzle { Positive, Tags }
+import ./pack { HandSize }
+import ./puzzle { Positive, Puzzle, Tags, max_tags }
 import ./report
 import ./saving
 import ./targets { Wishes }
@@ -12,13 +14,25 @@ import ./targets { Wishes }
 type Command =
   | solve(tags: Tags, Solve)     // print every really different way to make a price
   | targets(tags: Tags, Wishes)  // list the prices that have few solutions, with their grades
+  // choose prices and save their cards and keys. With no tags, it deals some
+  | cards(tags: TagsOrNone, Cards, Wishes)
+
+type TagsOrNone = List<Positive> where it.size <= max_tags, "give at most five tags"
 
 data Solve {
   price: Positive,  // the number to make
   out: cli.File?,   // also save a card and its key in this folder
 }
 
+data Cards {
+  out: cli.File,        // the folder to save them in
+  count: Positive = 5,  // how many cards to make
+  deal: HandSize?,      // how many tags to deal to each card, from 2 to 5 (4 by default)
+  seed: Int?,           // makes the same choices as an earlier run that printed this seed
+}
+
 Command is cli.Cli
+Cards is cli.Cli { out as "-o --out FOLDER", count as "-n --count N" }
 Solve is cli.Cli { price as "-p --price N", out as "-o --out FOLDER" }
 
 // The request was valid, but there's no such puzzle.
@@ -42,10 +56,38 @@ fn list_targets(tags: Tags, wishes: Wishes) {
   print(report.targets(found))
 }
 
+fn choose_pack(tags: TagsOrNone, options: Cards, wishes: Wishes, seed: Int) -> List<Puzzle> {
+  var rng = random.new(seed)
+  if tags.is_empty() {
+    return pack.from_deals(options.deal else 4, wishes, options.count, edit rng)
+  }
+
+  if options.deal is not none {
+    fail cli.invalid("asking-price", "give tags or --deal, not both")
+  }
+
+  pack.from_tags(tags.sorted(), wishes, options.count, edit rng)
+}
+
+fn make_cards(tags: TagsOrNone, options: Cards, wishes: Wishes) {
+  seed = options.seed else Random.below(1_000_000)
+  chosen = choose_pack(tags, options, wishes, seed)
+  if chosen.size < options.count {
+    fail NoPuzzle {
+      message: "found {chosen.size} of {options.count.with_noun("card", "cards")}, so nothing was saved. {widening_hint}",
+    }
+  }
+
+  folder = options.out.path()
+  saved = chosen.map(each => (each, saving.save(folder, each)))
+  print(report.cards(saved, seed))
+}
+
 fn run(command: Command) {
   match command {
     :solve(tags, options) => solve(tags, options)
     :targets(tags, wishes) => list_targets(tags, wishes)
+    :cards(tags, options, wishes) => make_cards(tags, options, wishes)
   }
 }
 
@@ -58,6 +100,7 @@ fn main() -> u8 {
   run(command) catch failure {
     return match failure {
       NoPuzzle(e) => report_error(1, e.message)
+      cli.Error(e) => cli.report(e)
       TooLarge(_) => report_error(2, "the tags are too large: a step passes {Int.max_value()}")
       io.Error(e) => report_error(3, "{e}")
     }

@@ -1,5 +1,7 @@
 // These tests run the real main on a simulated machine.
-import server/scenarios { CommandResult, read_file, run_command, start_command, write_file }
+import server/scenarios {
+  CommandResult, check_concurrent, read_file, run_command, start_command, write_file,
+}
 import ./card
 import ./helpers { solved }
 import ./key
@@ -74,6 +76,48 @@ test "targets lists the prices that fit" with scenarios {
     expect run_command("targets 2 3 --min-price 9 --max-price 8")
       == refusal(2, "--min-price is above --max-price (see --help)")
   })
+}
+
+test "cards saves a card and a key for each price that it lists" with scenarios {
+  expected = """
+    price  grade  ways  tags  file
+       15      1     1  3 12  grade1-15-from-3-12.card.svg
+       36      3     1  3 12  grade3-36-from-3-12.card.svg
+    seed 7
+
+    """
+  with_tool(() => {
+    expect run_command("cards 12 3 -n 2 --seed 7 -o week") == CommandResult { stdout: expected }
+    expect read_file("week/grade1-15-from-3-12.key.svg") == key.draw(solved([3, 12], 15))
+    expect read_file("week/grade3-36-from-3-12.card.svg") == card.draw(solved([3, 12], 36))
+  })
+}
+
+test "the seed that's printed repeats a deal, and another seed doesn't" with scenarios {
+  with_tool(() => {
+    first = run_command("cards -o week")
+    lines = first.stdout.lines()
+    expect lines.size == 7
+    expect run_command("cards -o again --{lines[6]}") == first
+    expect run_command("cards -o a --seed 1").stdout.lines()[..6]
+      != run_command("cards -o b --seed 2").stdout.lines()[..6]
+  })
+}
+
+test "cards saves nothing if it can't make them all" with scenarios {
+  with_tool(() => {
+    expect run_command("cards 12 3 -n 3 -o week")
+      == refusal(1, "found 2 of 3 cards, so nothing was saved. {widening_hint}")
+    expect read_file("week/grade1-15-from-3-12.key.svg") is none
+    expect run_command("cards 12 3 --deal 3 -o week")
+      == refusal(2, "give tags or --deal, not both (see --help)")
+    expect run_command("cards --deal 6 -o week").exit_code == 2
+    expect run_command("cards 1 2 3 4 5 6 -o week").exit_code == 2
+  })
+}
+
+test "two runs can save into one folder at once" with scenarios {
+  with_tool(() => check_concurrent("cards 12 3 -n 2 --seed 7 -o week", "solve 3 12 -p 15 -o week"))
 }
 
 test "a reader that goes away ends the tool with 141" with scenarios {

@@ -24,3 +24,19 @@ pub fn targets(puzzles: [Puzzle]) -> Text {
 
   unicode.format_table(rows, [:right, :right, :right])
 }
+
+// Each card comes with the name of its file.
+pub fn cards(saved: [(Puzzle, Text)], seed: Int) -> Text {
+  var rows: List<List<Text>> = [["price", "grade", "ways", "tags", "file"]]
+  for (each, name) in saved {
+    rows.push([
+      "{each.price}",
+      "{each.grade()}",
+      "{each.solutions.size}",
+      tag_list(each.tags),
+      name,
+    ])
+  }
+
+  "{unicode.format_table(rows, [:right, :right, :right])}seed {seed}\n"
+}

@@ -7,3 +7,12 @@ set -eu
 # The product of five different primes has one solution, in 1,680 arrangements.
 "$PROGRAM" solve 11 7 5 3 2 --price 2310 > out
 printf '2310 from 2 3 5 7 11: 1 way, grade 3\n  grade 3  2 × 3 × 5 × 7 × 11\n' | diff - out
+
+# A school year of cards, each with tags of its own.
+"$PROGRAM" cards --count 180 --seed 1 --out year > out
+test "$(ls year/*.card.svg | wc -l)" -eq 180
+test "$(ls year/*.key.svg | wc -l)" -eq 180
+
+# Five tags are the slowest to deal, since most of their prices have too many ways.
+"$PROGRAM" cards --count 12 --deal 5 --seed 1 --out five > out
+for grade in 1 2 3 4; do test "$(ls five/grade$grade-*.card.svg | wc -l)" -eq 3; done
