@@ -73,9 +73,9 @@ fn make_cards(tags: TagsOrNone, options: Cards, wishes: Wishes) {
   seed = options.seed else Random.below(1_000_000)
   chosen = choose_pack(tags, options, wishes, seed)
   if chosen.size < options.count {
-    fail NoPuzzle {
-      message: "found {chosen.size} of {options.count.with_noun("card", "cards")}, so nothing was saved. {widening_hint}",
-    }
+    shortfall = "found {chosen.size} of {options.count.with_noun("card", "cards")}"
+    hint = if chosen.is_empty() { widening_hint } else { "{widening_hint}, or a lower --count" }
+    fail NoPuzzle { message: "{shortfall}, so nothing was saved. {hint}" }
   }
 
   folder = options.out.path()

@@ -107,7 +107,9 @@ test "the seed that's printed repeats a deal, and another seed doesn't" with sce
 test "cards saves nothing if it can't make them all" with scenarios {
   with_tool(() => {
     expect run_command("cards 12 3 -n 3 -o week")
-      == refusal(1, "found 2 of 3 cards, so nothing was saved. {widening_hint}")
+      == refusal(1, "found 2 of 3 cards, so nothing was saved. {widening_hint}, or a lower --count")
+    expect run_command("cards 5 -n 1 -o week")
+      == refusal(1, "found 0 of 1 card, so nothing was saved. {widening_hint}")
     expect read_file("week/grade1-15-from-3-12.key.svg") is none
     expect run_command("cards 12 3 --deal 3 -o week")
       == refusal(2, "give tags or --deal, not both (see --help)")
