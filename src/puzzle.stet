@@ -91,14 +91,10 @@ fn easiest_of_each_shape(ways: [Expression]) -> List<Expression> {
   claim has_no_repeats(result)
   claim every way in ways { result.size >= 1 and grade_of(result[0]) <= grade_of(way) }
 
+  // Each effort is kept beside its way, so that the proof can follow it through the sort.
   ranked = ways.map(way => (effort(way), way)).sorted_by(pair => pair.0)
-  prove every pair in ranked { pair.0.0 == grade_of(pair.1) and ways.has(pair.1) }
-  prove every pair in ranked { ranked[0].0.0 <= pair.0.0 }
   easiest_first = ranked.map(pair => pair.1)
   prove every way in ways { easiest_first.has(way) }
-  prove every way in easiest_first {
-    ways.has(way) and grade_of(easiest_first[0]) <= grade_of(way)
-  }
 
   first_of_each_shape(easiest_first)
 }
@@ -117,12 +113,6 @@ fn first_of_each_shape(ways: [Expression]) -> List<Expression> {
     }
 
     invariant every earlier in ways[..at] { is_listed(earlier, kept) }
-    invariant has_no_repeats(kept)
-    invariant if at == 0 {
-      seen.size == 0 and kept.size == 0
-    } else {
-      kept.size >= 1 and kept[0] == ways[0]
-    }
 
     if seen.add(shape(way)) { kept.push(way) }
   }

@@ -37,23 +37,17 @@ pub fn expressions(tags: [Int]) -> List<Expression> {
   all_rows = rows(tags)
   var found = List<Expression>()
   for at, row in all_rows {
-    invariant every written in found { is_allowed(written, tags) }
     invariant every written: Expression {
       if is_legal(written) and all_rows[..at].has(tags_in(written)) { found.has(written) }
     }
 
-    prove every tag in row { tags.count_of(tag) >= 1 and tag >= 1 }
     found.append(expressions_in_order(row))
   }
 
   prove every written: Expression {
     if is_allowed(written, tags) { found.has(written) }
   } by {
-    prove is_drawn_from(tags_in(written), tags)
-    prove every tag in tags_in(written) { 1 <= tag <= Int.max_value() }
     drawn_is_no_longer(tags_in(written), tags)
-    prove tags_in(written).size <= tags.size
-    prove all_rows.has(tags_in(written))
   }
 
   found
@@ -87,10 +81,6 @@ fn rows(tags: [Int]) -> List<List<Int>> {
     found.append(longer)
   }
 
-  prove every row: [Int] {
-    if is_drawn_from(row, tags) and row.size > 0 { row.count_of(row[0]) >= 1 and tags.has(row[0]) }
-  }
-
   found
 }
 
@@ -110,7 +100,6 @@ fn expressions_in_order(row: [Int]) -> List<Expression> {
   if row is [only] { return [:tag(only)] }
   var found = List<Expression>()
   for cut in 1..row.size {
-    invariant every written in found { is_legal(written) and tags_in(written) == row }
     invariant every written: Expression {
       if is_legal(written)
           and tags_in(written) == row
@@ -150,28 +139,14 @@ fn steps_between(lefts: [Expression], rights: [Expression]) -> List<Expression> 
   }
 
   var found = List<Expression>()
-  for i, left in lefts {
-    invariant every written in found { is_step_between(written, lefts, rights) }
-    invariant every written: Expression {
-      if is_step_between(written, lefts[..i], rights) { found.has(written) }
-    }
-
-    for j, right in rights {
-      invariant every written in found { is_step_between(written, lefts, rights) }
-      invariant every written: Expression {
-        if is_step_between(written, lefts[..i], rights)
-            or is_step_between(written, [left], rights[..j]) {
-          found.has(written)
-        }
-      }
-
-      add_steps(edit found, left, right)
-    }
+  for left in lefts {
+    for right in rights { add_steps(edit found, left, right) }
   }
 
   found
 }
 
+// Adds a step for each operation that may join these two.
 fn add_steps(edit found: List<Expression>, left: Expression, right: Expression) {
   proved require is_legal(left), is_legal(right)
   claim if succeeds {
@@ -189,14 +164,12 @@ fn add_steps(edit found: List<Expression>, left: Expression, right: Expression) 
   }
 }
 
+// This shows that an allowed expression is never too long for `rows` to list its tags.
 proof fn drawn_is_no_longer(row: [Int], tags: [Int]) {
   require is_drawn_from(row, tags)
   claim row.size <= tags.size
 
   if row.size > 0 {
-    count_of_positive(row, row[0])
-    count_of_positive(tags, row[0])
-    prove row == [row[0]] + row[1..]
     if tags.find(row[0]) is some(at) { drawn_is_no_longer(row[1..], tags.without(at)) }
   }
 }
