@@ -12,3 +12,14 @@
 5. A price's grade is that of its easiest solution: nobody can make it with easier operations.
 6. A price that the program chooses can be made, and in only a few ways.
 7. A card doesn't give its answer away, and is never saved without its key.
+
+## Other rules
+- Tags may be left over, and a tag that equals the price is a solution with no steps.
+- Tags with the same number are interchangeable, so swapping them isn't a new solution. The order in which tags are given doesn't matter.
+- Each solution is shown in the arrangement with the fewest brackets, and then the smallest results along the way.
+- `targets` and `cards` leave out a price that's on a tag or one step away. With just two tags, one step is allowed. `solve` takes any price.
+- Tags are dealt from 2 to 12, 15, 20 and 25, with no repeats on a card.
+- In a pack, the grades take turns, and the others fill in for one that runs out. When dealing, a grade has run out after 300 hands in a row with nothing new, so a very rare request may be refused though it's possible.
+- If `cards` can't find as many as were asked for, it saves none. If saving fails partway, the earlier files stay.
+- Files are named for their grade, price and tags, so a later run into the same folder never replaces a different puzzle.
+- A key shows every solution, and grows taller when they don't fit in one row.
