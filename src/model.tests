@@ -4,7 +4,8 @@
 // tell calculations apart, it repeats each one with the tags replaced by unrelated large numbers.
 // Rearrangements still agree then, while calculations that only agreed by luck don't.
 import random
-import ./expression { Operation }
+import ./expression { Expression, Operation }
+import ./grade { grade_of }
 import ./helpers { calculate }
 import ./puzzle { Tags, puzzles_between }
 
@@ -13,7 +14,13 @@ const prime: i128 = (1 << 61) - 1
 // A number on the table. Equal tags can be swapped, so it has one fingerprint for each such swap.
 data Number { value: Int, grade: Int, fingerprints: List<i128> }
 
-data Answer { grade: Int, ways: Set<i128> }
+// The ways to make one price: each one's name, and the lowest grade that it was seen with.
+type Ways = Map<i128, Int>
+
+// Two numbers have the same name just when they were made in the same way.
+fn Number.name(self) -> i128 {
+  @fingerprints.min() else panic("there's always one way to swap nothing")
+}
 
 fn inverse(number: i128) -> i128 {
   var product: i128 = 1, square = number
@@ -51,11 +58,10 @@ fn combined(left: Number, operation: Operation, right: Number) -> Number? {
   }
 }
 
-fn play(numbers: [Number], edit answers: Map<Int, Answer>) {
+fn play(numbers: [Number], edit answers: Map<Int, Ways>) {
   for i, left in numbers {
-    edit answer = answers.get_or_insert(left.value, Answer { grade: left.grade, ways: Set() })
-    answer.grade = min(answer.grade, left.grade)
-    answer.ways.add(left.fingerprints.min() else panic("there's always one way to swap nothing"))
+    edit grade = answers.get_or_insert(left.value, Map()).get_or_insert(left.name(), left.grade)
+    grade = min(grade, left.grade)
 
     for j, right in numbers {
       if i == j { continue }
@@ -88,23 +94,44 @@ fn swaps(tags: [Int]) -> List<List<Int>> {
   orders
 }
 
-// Each price that can be made, with its grade and its number of solutions.
-fn modeled(tags: [Int]) -> List<(Int, Int, Int)> {
-  var rng = random.new(1), answers = Map<Int, Answer>()
+fn laid_out(tags: [Int]) -> List<Number> {
+  var rng = random.new(1)
   stand_ins = List.filled_by(tags.size, _ => i128(rng.next()) % prime)
   orders = swaps(tags)
-  numbers = List.filled_by(tags.size, at => {
+  List.filled_by(tags.size, at => {
     Number { value: tags[at], grade: 1, fingerprints: orders.map(order => stand_ins[order[at]]) }
   })
+}
 
-  play(numbers, edit answers)
-  answers.map((price, answer) => (price, answer.grade, answer.ways.size)).sorted()
+// Plays one of the program's solutions on the model's table, to find out which way it is.
+fn replay(solution: Expression, edit unused: List<Number>) -> Number {
+  :step(operation, left, right, _) = solution else {
+    at = unused.find_where(tag => tag.value == solution.value()) else panic("there's no such tag")
+    return unused.remove(at)
+  }
+
+  first = replay(left.value, edit unused)
+  second = replay(right.value, edit unused)
+  combined(first, operation, second) else panic("a step isn't allowed")
 }
 
 fn expect_same_as_model(tags: Tags) {
+  numbers = laid_out(tags)
+  var answers = Map<Int, Ways>()
+  play(numbers, edit answers)
+
   found = puzzles_between(tags, 1, Int.max_value())
-  expect found.map(each => (each.price, Int(each.grade()), Int(each.solutions.size))).sorted()
-    == modeled(tags)
+  expect found.map(each => each.price).sorted() == answers.keys().sorted()
+  for each in found {
+    ways = answers[each.price]
+    listed = each.solutions.map(solution => {
+      var unused = copy numbers
+      (replay(solution, edit unused).name(), Int(grade_of(solution)))
+    })
+
+    expect listed.sorted() == ways.map((name, grade) => (name, grade)).sorted()
+    expect ways.values().min() == Int(each.grade())
+  }
 }
 
 type SmallTag = Int where 1 <= it <= 12  // Small numbers give the most coincidences.
