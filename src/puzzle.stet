@@ -1,8 +1,9 @@
 // A price to make from some tags, with one expression for each really different way to make it.
 import ./expression { Expression }
 import ./grade { Grade, effort, grade_of, needs_only }
+import ./rearrangement { is_rearrangement }
 import ./search { is_allowed }
-import ./shape { shape }
+import ./shape { shape, shape_text, shapes_match_rearrangements }
 
 pub const max_tags = 5
 
@@ -33,12 +34,12 @@ pub type Puzzle {
   }
 
 spec fn is_listed(written: Expression, solutions: [Expression]) -> Bool {
-  any listed in solutions { shape(listed) == shape(written) }
+  any listed in solutions { is_rearrangement(listed, written) }
 }
 
 spec fn has_no_repeats(solutions: [Expression]) -> Bool {
   every i in 0..solutions.size {
-    every j in 0..i { shape(solutions[i]) != shape(solutions[j]) }
+    every j in 0..i { not is_rearrangement(solutions[i], solutions[j]) }
   }
 }
 
@@ -69,6 +70,11 @@ pub fn puzzles_between(tags: Tags, low: Int, high: Int) -> List<Puzzle> {
   in_range = search.expressions(tags).filter(found => low <= found.value() <= high)
   var puzzles = List<Puzzle>()
   for price, ways in in_range.group_by(found => found.value()) {
+    prove every way in ways { is_solution(way, tags, price) }
+    prove every written: Expression {
+      if is_solution(written, tags, price) { ways.has(written) }
+    }
+
     puzzles.push(Puzzle { tags, price, solutions: easiest_of_each_shape(ways) })
   }
 
@@ -107,12 +113,23 @@ fn first_of_each_shape(ways: [Expression]) -> List<Expression> {
 
   var seen = Set<Text>(), kept = List<Expression>()
   for at, way in ways {
-    invariant every listed in kept { seen.has(shape(listed)) }
+    invariant every listed in kept {
+      any key in seen { shape_text(listed) == key }
+    }
+
     invariant every key in seen {
-      any listed in kept { shape(listed) == key }
+      any listed in kept { shape_text(listed) == key }
     }
 
     invariant every earlier in ways[..at] { is_listed(earlier, kept) }
+
+    prove every listed in kept + [way] {
+      is_rearrangement(listed, way) == (shape_text(listed) == shape_text(way))
+        and is_rearrangement(way, listed) == (shape_text(listed) == shape_text(way))
+    } by {
+      shapes_match_rearrangements(listed, way)
+      shapes_match_rearrangements(way, listed)
+    }
 
     if seen.add(shape(way)) { kept.push(way) }
   }

@@ -1,6 +1,9 @@
 // Says when two expressions count as one solution. Only claims use this, and it shares no code with
 // `shape`, which is proved to agree with it.
+part proofs/rearrangement
+
 import ./expression { Expression, Operation }
+import ./search { tags_in }
 
 // A part of a sum or a product, and what's done with it.
 pub spec data Term { sign: Operation, part: Expression }
@@ -58,6 +61,23 @@ pub spec fn outside_brackets(sign: Operation, inner: Operation) -> Operation {
     (:subtract, :subtract) => :add
     (:divide, :divide) => :multiply
     else => sign
+  }
+}
+
+// A way that uses other tags is never dropped as a mere rearrangement.
+pub proof fn rearranging_keeps_the_tags(a: Expression, b: Expression) {
+  require is_rearrangement(a, b)
+  decreases 2 * node_count(a)
+  claim is_permutation(tags_in(a), tags_in(b))
+
+  if a is :step(_, _, _, _) and b is :step(_, _, _, _) {
+    partners_have_the_same_tags(terms(a), terms(b))
+    prove every tag in tags_in(a) + tags_in(b) {
+      tags_in(a).count_of(tag) == tags_in(b).count_of(tag)
+    } by {
+      terms_have_the_tags(tag, a)
+      terms_have_the_tags(tag, b)
+    }
   }
 }
 
