@@ -1,5 +1,6 @@
 // How hard a calculation is.
 import ./expression { Expression }
+import ./search { tags_in }
 
 // How many of +, −, × and ÷ a pupil has to know, given that they're taught in that order.
 pub type Grade = Int where 1 <= it <= 4, "has to be from 1 to 4"
@@ -20,6 +21,8 @@ pub fn grade_of(expression: Expression) -> Grade {
 }
 
 pub fn step_count(expression: Expression) -> Int {
+  claim result == tags_in(expression).size - 1
+
   :step(_, left, right, _) = expression else return 0
   1 + step_count(left.value) + step_count(right.value)
 }

@@ -20,6 +20,7 @@ pub type Puzzle {
   pub readonly price: Int,
   pub readonly solutions: List<Expression>,
 }
+  claim every tag in @tags { tag >= 1 }
   claim @solutions.size >= 1
   claim every listed in @solutions { is_solution(listed, @tags, @price) }
 
@@ -53,11 +54,37 @@ pub fn Puzzle.grade(self) -> Grade {
   grade_of(@solutions[0])
 }
 
+// The number of ways and the grade are facts about the tags and the price, whoever works them out.
+pub proof fn ways_and_grade_are_fixed(a: Puzzle, b: Puzzle) {
+  require a.tags == b.tags, a.price == b.price
+  claim a.solutions.size == b.solutions.size and a.grade() == b.grade()
+
+  has_no_more_ways(a, b)
+  has_no_more_ways(b, a)
+}
+
+proof fn has_no_more_ways(a: Puzzle, b: Puzzle) {
+  require a.tags == b.tags, a.price == b.price
+  claim a.solutions.size <= b.solutions.size
+
+  prove every ours in a.solutions {
+    every other in a.solutions + b.solutions {
+      is_rearrangement(other, ours) == (shape_text(other) == shape_text(ours))
+    }
+  } by {
+    shapes_match_rearrangements(other, ours)
+  }
+
+  pigeonhole(a.solutions, way => shape_text(way), b.solutions.map(way => shape_text(way)))
+}
+
 // Returns a puzzle for each price from `low` to `high` that the tags can make, in no set order.
 pub fn puzzles_between(tags: Tags, low: Int, high: Int) -> List<Puzzle> {
   claim if succeeds {
     every found in result { found.tags == tags and low <= found.price <= high }
   }
+
+  claim if succeeds { result.all_distinct(found => found.price) }
 
   claim if succeeds {
     every written: Expression {

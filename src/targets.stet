@@ -1,7 +1,12 @@
 // Decides which prices make good puzzles.
+part proofs/targets
+
 import cli
+import ./expression { Expression, Operation, is_true }
 import ./grade { Grade, step_count }
-import ./puzzle { Positive, Puzzle, Tags }
+import ./puzzle { Positive, Puzzle, Tags, is_solution, ways_and_grade_are_fixed }
+import ./rearrangement { is_rearrangement, rearranging_keeps_the_tags }
+import ./search { tags_in }
 
 pub data Wishes {
   min_price: Positive = 10,   // the lowest price to ask for
@@ -18,8 +23,37 @@ pub spec fn is_wished_for(puzzle: Puzzle, wishes: Wishes) -> Bool {
     and (wishes.grade is none or wishes.grade == puzzle.grade())
 }
 
-// Whether the price is on a tag, or one step away. With only two tags, one step is all there is.
+spec fn is_one_step_from(price: Int, tags: [Int]) -> Bool {
+  any i in 0..tags.size {
+    any j in 0..tags.size {
+      any operation: Operation { i != j and is_true(tags[i], operation, tags[j], price) }
+    }
+  }
+}
+
+// With only two tags, one step is all there is.
+spec fn is_too_near(price: Int, tags: [Int]) -> Bool {
+  tags.has(price) or (tags.size > 2 and is_one_step_from(price, tags))
+}
+
+pub spec fn is_target(puzzle: Puzzle, wishes: Wishes) -> Bool {
+  is_wished_for(puzzle, wishes) and not is_too_near(puzzle.price, puzzle.tags)
+}
+
+// Whether every price of these tags that's worth asking for is in the list.
+pub spec fn has_every_target(listed: [Puzzle], tags: [Int], wishes: Wishes) -> Bool {
+  every possible: Puzzle {
+    if possible.tags == tags and is_target(possible, wishes) {
+      any each in listed { each.price == possible.price }
+    }
+  }
+}
+
 fn is_obvious(puzzle: Puzzle) -> Bool {
+  claim result == is_too_near(puzzle.price, puzzle.tags)
+
+  proof near_prices_have_short_ways(puzzle)
+  proof short_ways_have_near_prices(puzzle)
   steps_needed = if puzzle.tags.size <= 2 { 1 } else { 2 }
   puzzle.solutions.any(way => step_count(way) < steps_needed)
 }
@@ -27,12 +61,26 @@ fn is_obvious(puzzle: Puzzle) -> Bool {
 // Returns the prices that are worth asking for, by grade and then by price.
 pub fn targets(tags: Tags, wishes: Wishes) -> List<Puzzle> {
   claim if succeeds {
-    every chosen in result { chosen.tags == tags and is_wished_for(chosen, wishes) }
+    every chosen in result { chosen.tags == tags and is_target(chosen, wishes) }
   }
 
+  claim if succeeds { has_every_target(result, tags, wishes) }
+  claim if succeeds { result.all_distinct(chosen => chosen.price) }
+
   var found = puzzle.puzzles_between(tags, wishes.min_price, wishes.max_price)
+  spec in_range = found
   found.retain(each => each.solutions.size <= wishes.max_ways and not is_obvious(each))
   if wishes.grade is some(wanted) { found.retain(each => each.grade() == wanted) }
+  prove every possible: Puzzle {
+    every each in in_range {
+      if possible.tags == tags and each.price == possible.price and is_target(possible, wishes) {
+        found.has(each)
+      }
+    }
+  } by {
+    ways_and_grade_are_fixed(possible, each)
+  }
+
   found.sort_by(each => (each.grade(), each.price))
   found
 }
