@@ -1,8 +1,8 @@
 // Chooses a pack of different puzzles, spread over the grades.
 import random { Rng }
 import ./grade { Grade, all_grades }
-import ./puzzle { Positive, Puzzle, Tags, max_tags }
-import ./targets { Wishes, is_wished_for, targets }
+import ./puzzle { Positive, Puzzle, Tags, max_tags, ways_and_grade_are_fixed }
+import ./targets { Wishes, has_every_target, is_target, targets }
 
 pub type HandSize = Int where 2 <= it <= max_tags, "has to be from 2 to 5"
 
@@ -12,22 +12,112 @@ const deck: List<Positive> = [2, 3, 4, 5, 6, 7, 8, 9, 10, 11, 12, 15, 20, 25]
 // A grade is given up when this many hands in a row have nothing new for it.
 const max_deals = 300
 
+spec fn are_different(cards: [Puzzle]) -> Bool {
+  cards.all_distinct(card => (card.tags, card.price))
+}
+
+// Whether these are `size` numbers from the deck, with no repeats. They're in order, so two cards
+// can't be one puzzle with its tags swapped around.
+spec fn is_hand(tags: [Int], size: Int) -> Bool {
+  tags.size == size
+    and (every tag in tags { deck.has(tag) })
+    and tags.strictly_sorted((a, b) => a < b)
+}
+
+spec fn count_at(grade: Int, cards: [Puzzle]) -> Int { cards.count(card => card.grade() == grade) }
+
+// Whether no other grade has two more cards than this one.
+spec fn keeps_up(grade: Int, cards: [Puzzle]) -> Bool {
+  every other in 1..=4 { count_at(other, cards) <= count_at(grade, cards) + 1 }
+}
+
 // Every card has these tags. Returns fewer than `count` only if no more prices fit.
 pub fn from_tags(tags: Tags, wishes: Wishes, count: Int, edit rng: Rng) -> List<Puzzle> {
+  claim if succeeds {
+    every card in result { card.tags == tags and is_target(card, wishes) }
+  }
+
+  claim if succeeds { are_different(result) and result.size <= max(count, 0) }
+  claim if succeeds and result.size < count { has_every_target(result, tags, wishes) }
+
+  // A grade only falls behind when it has no price left.
+  claim if succeeds {
+    every possible: Puzzle {
+      if possible.tags == tags
+          and is_target(possible, wishes)
+          and not keeps_up(possible.grade(), result) {
+        any card in result { card.price == possible.price }
+      }
+    }
+  }
+
   var pool = targets(tags, wishes)
   rng.shuffle(edit pool)
-  take_turns(shuffled_grades(wishes, edit rng), count, grade => {
-    at = try pool.find_where(each => each.grade() == grade)
-    pool.remove(at)
-  })
+  spec all_targets = pool
+  var turns = Turns { waiting: shuffled_grades(wishes, edit rng) }
+  while turns.whose_turn(count) is some(grade) {
+    invariant is_permutation(turns.pack + pool, all_targets)
+    invariant every left in pool { turns.waiting.has(left.grade()) }
+    invariant turns.pack.size <= max(count, 0)
+
+    spec before = pool
+    drawn = draw_puzzle(edit pool, grade)
+    prove every left in pool { before.has(left) }
+    proof if drawn is some(card) {
+      moving_keeps_all(card, turns.pack, before, pool, all_targets)
+    }
+
+    turns.end_turn(drawn)
+  }
+
+  proof permutation_distinct(turns.pack + pool, all_targets, card => card.price)
+  prove every possible: Puzzle {
+    every left in pool {
+      if possible.tags == left.tags and possible.price == left.price {
+        keeps_up(possible.grade(), turns.pack)
+      }
+    }
+  } by {
+    ways_and_grade_are_fixed(possible, left)
+  }
+
+  prove every each in all_targets { turns.pack.has(each) or pool.has(each) }
+  easiest_first(turns.pack)
+}
+
+fn draw_puzzle(edit pool: List<Puzzle>, grade: Grade) -> Puzzle? {
+  claim if result is some(drawn) {
+    drawn.grade() == grade and is_permutation([drawn] + pool, old pool)
+  }
+
+  claim if result is none {
+    pool == old pool and every left in pool { left.grade() != grade }
+  }
+
+  at = try pool.find_where(each => each.grade() == grade)
+  pool.remove(at)
 }
 
 // Each card is dealt its own tags. Returns fewer than `count` if the deals stop finding prices.
 pub fn from_deals(size: HandSize, wishes: Wishes, count: Int, edit rng: Rng) -> List<Puzzle> {
+  claim if succeeds {
+    every card in result { is_hand(card.tags, size) and is_target(card, wishes) }
+  }
+
+  claim if succeeds { are_different(result) and result.size <= max(count, 0) }
+
   var used = Set<(List<Int>, Int)>()
-  take_turns(shuffled_grades(wishes, edit rng), count, grade => {
-    deal_puzzle(size, Wishes { ..wishes, grade }, edit used, edit rng)
-  })
+  var turns = Turns { waiting: shuffled_grades(wishes, edit rng) }
+  while turns.whose_turn(count) is some(grade) {
+    invariant every card in turns.pack { is_hand(card.tags, size) and is_target(card, wishes) }
+    invariant every card in turns.pack { used.has((card.tags, card.price)) }
+    invariant are_different(turns.pack)
+    invariant every waiting in turns.waiting { wishes.grade is none or wishes.grade == waiting }
+
+    turns.end_turn(deal_puzzle(size, Wishes { ..wishes, grade }, edit used, edit rng))
+  }
+
+  easiest_first(turns.pack)
 }
 
 fn deal_puzzle(
@@ -36,7 +126,14 @@ fn deal_puzzle(
   edit used: Set<(List<Int>, Int)>,
   edit rng: Rng,
 ) -> Puzzle? {
-  claim if succeeds and result is some(chosen) { is_wished_for(chosen, wishes) }
+  claim if succeeds and result is some(chosen) {
+    is_hand(chosen.tags, size)
+      and is_target(chosen, wishes)
+      and not (old used).has((chosen.tags, chosen.price))
+      and used.has((chosen.tags, chosen.price))
+  }
+
+  claim every key in old used { used.has(key) }
 
   for _ in 0..max_deals {
     var pool = targets(rng.sample(deck, size).sorted(), wishes)
@@ -51,6 +148,11 @@ fn deal_puzzle(
 
 // The order is random so that a short pack doesn't always get the lowest grades.
 fn shuffled_grades(wishes: Wishes, edit rng: Rng) -> List<Grade> {
+  claim result.all_distinct(grade => grade)
+  claim every grade: Grade {
+    result.has(grade) == (wishes.grade is none or wishes.grade == grade)
+  }
+
   if wishes.grade is some(only) { return [only] }
   var grades = copy all_grades
   rng.shuffle(edit grades)
@@ -58,17 +160,51 @@ fn shuffled_grades(wishes: Wishes, edit rng: Rng) -> List<Grade> {
 }
 
 // The grades take turns to add a puzzle, and one that has run out leaves the rest to the others.
-// The pack is then sorted from easy to hard.
-fn take_turns<E>(grades: [Grade], count: Int, next: fn(Grade) -> Puzzle? fails E) -> List<Puzzle> {
-  var waiting = copy grades, pack = List<Puzzle>()
-  while pack.size < count and not waiting.is_empty() {
-    grade = waiting.remove(0)
-    if next(grade) is some(found) {
-      pack.push(found)
-      waiting.push(grade)
-    }
+type Turns { waiting: List<Grade>, pack: List<Puzzle> = [] }
+  claim @waiting.all_distinct(grade => grade)
+
+  // Whoever has the fewest cards goes next, so no grade gets two ahead of one that's waiting.
+  claim every j in 0..@waiting.size {
+    every i in 0..j { count_at(@waiting[i], @pack) <= count_at(@waiting[j], @pack) }
+  }
+  claim every grade in @waiting { keeps_up(grade, @pack) }
+
+// Returns none once the pack has `count` cards, or every grade has run out.
+fn Turns.whose_turn(self, count: Int) -> Grade? {
+  if @pack.size < count { @waiting.first() } else { none }
+}
+
+fn Turns.end_turn(edit self, take found: Puzzle?) {
+  require @waiting.size >= 1
+  proved require if found is some(card) { card.grade() == @waiting[0] }
+  claim @pack == if found is some(card) { old @pack + [card] } else { old @pack }
+  claim every grade in old @waiting {
+    @waiting.has(grade) or (found is none and grade == (old @waiting)[0])
   }
 
-  pack.sort_by(each => (each.grade(), each.price))
-  pack
+  grade = @waiting.remove(0)
+  if found is some(card) {
+    @pack.push(card)
+    @waiting.push(grade)
+  }
+}
+
+fn easiest_first(pack: [Puzzle]) -> List<Puzzle> {
+  claim is_permutation(result, pack)
+  claim every card in pack { result.has(card) }
+  claim every grade in 1..=4 { count_at(grade, result) == count_at(grade, pack) }
+  claim are_different(result) == are_different(pack)
+
+  pack.sorted_by(each => (each.grade(), each.price))
+}
+
+proof fn moving_keeps_all(
+  card: Puzzle,
+  pack: [Puzzle],
+  pool: [Puzzle],
+  rest: [Puzzle],
+  whole: [Puzzle],
+) {
+  require is_permutation(pack + pool, whole), is_permutation([card] + rest, pool)
+  claim is_permutation(pack + [card] + rest, whole)
 }

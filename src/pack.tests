@@ -18,6 +18,10 @@ test "a pack has each grade equally often, from easy to hard" {
 test "other grades fill in for one that runs out" {
   var rng = random.new(1)
   expect grades(from_tags([2, 3, 7], usual, 4, edit rng)) == [1, 3, 3, 3]
+
+  // With two tags, only a product, 15 + 25 or 20 + 25 reaches 40.
+  high = Wishes { min_price: 40, grade: none }
+  expect grades(from_deals(2, high, 7, edit rng)) == [1, 1, 3, 3, 3, 3, 3]
 }
 
 test "a pack that's asked for too much has every target once" {
