@@ -6,8 +6,9 @@ import os
 import re
 import subprocess
 import xml.etree.ElementTree as ElementTree
-from collections import Counter
+from collections import Counter, namedtuple
 from fractions import Fraction
+from itertools import combinations
 from operator import add, mul, sub
 
 SVG = "{http://www.w3.org/2000/svg}"
@@ -74,6 +75,87 @@ def words(parent):
     return [text.text for text in parent.findall(SVG + "text")]
 
 
+Box = namedtuple("Box", "left top right bottom")
+
+
+def box_around(points):
+    xs, ys = zip(*points)
+    return Box(min(xs), min(ys), max(xs), max(ys))
+
+
+def is_inside(inner, outer):
+    return box_around([inner[:2], inner[2:], outer[:2], outer[2:]]) == outer
+
+
+def check_apart(boxes):
+    for a, b in combinations(boxes, 2):
+        is_beside = a.right <= b.left or b.right <= a.left
+        assert is_beside or a.bottom <= b.top or b.bottom <= a.top, f"{a} overlaps {b}"
+
+
+def path_points(path):
+    x = y = 0
+    for command, arguments in re.findall(r"([A-Za-z])([^A-Za-z]*)", path):
+        values = numbers(arguments)
+        assert command in "MHVhvlz"
+        if command in "Hh":
+            values = [values[0], y if command == "H" else 0]
+        elif command in "Vv":
+            values = [x if command == "V" else 0, values[0]]
+        for to_x, to_y in zip(values[::2], values[1::2]):
+            x, y = (to_x, to_y) if command.isupper() else (x + to_x, y + to_y)
+            yield x, y
+
+
+def corners(element):
+    def get(*names):
+        return [float(element.get(name, 0)) for name in names]
+
+    kind = element.tag.removeprefix(SVG)
+    if kind == "g":
+        return [corner for child in element for corner in (box(child)[:2], box(child)[2:])]
+    if kind == "path":
+        return list(path_points(element.get("d")))
+    if kind == "circle":
+        x, y, radius = get("cx", "cy", "r")
+        return [(x - radius, y - radius), (x + radius, y + radius)]
+    if kind == "rect":
+        x, y, width, height = get("x", "y", "width", "height")
+        return [(x, y), (x + width, y + height)]
+
+    # No digit or sign of bold Helvetica is wider than 0.6 of its size.
+    x, y, size = get("x", "y", "font-size")
+    assert kind == "text" and size > 0
+    width = 0.6 * size * len(element.text)
+    left = x if element.get("text-anchor") == "start" else x - width / 2
+    return [(left, y - 0.75 * size), (left + width, y + 0.2 * size)]
+
+
+# The room that an element takes up in its parent.
+def box(element):
+    transform = element.get("transform", "translate(0 0)")
+    moved = re.fullmatch(r"translate\((\S+) (\S+)\)(?: scale\((\S+)\))?", transform)
+    right, down, scale = map(float, moved.groups("1"))
+    assert scale > 0
+    return box_around([(right + scale * x, down + scale * y) for x, y in corners(element)])
+
+
+def check_layout(key):
+    page = Box(*numbers(key.get("viewBox")))
+    assert numbers(key.get("width") + " " + key.get("height")) == [210, page.bottom / 4]
+    panels = key.findall(SVG + "g")
+    on_page = [box(part) for part in key.findall(SVG + "text") + panels]
+    assert all(is_inside(part, page) for part in on_page), "something is off the page"
+    check_apart(on_page)
+    for panel in panels:
+        frame, *contents = map(box, panel)
+        assert all(is_inside(part, frame) for part in contents), "something is outside its panel"
+        check_apart(contents)
+        tree = panel.find(SVG + "g")
+        check_apart([box(label) for label in tree.findall(SVG + "text")])
+        check_apart([box(result) for result in tree.findall(SVG + "rect")])
+
+
 # Returns the grade of the panel's way.
 def check_panel(panel, number, printed, tags, price):
     [tree] = panel.findall(SVG + "g[@class='tree']")
@@ -104,6 +186,7 @@ def check_puzzle(tags, price):
         f"Grade {grades[0]} · {count}, not counting rearrangements",
     ]
     check_stars(card, grades[0])
+    check_layout(key)
 
 
 check_puzzle([7], 7)
@@ -112,3 +195,13 @@ for price in 15, 9, 36, 4:  # One of each grade
 check_puzzle([2, 3, 7, 8, 25], 113)
 check_puzzle([1, 2, 3, 4, 6], 6)  # Hundreds of ways
 check_puzzle([6201, 6203, 6205, 6207, 6209], 6201 * 6203 * 6205 * 6207 * 6209)  # Nearly 2^63
+
+# Wider numbers leave room for fewer columns.
+check_puzzle([100, 200, 300, 400, 500], 600)
+check_puzzle([1000, 2000, 3000, 4000, 6000], 6000)
+check_puzzle([1, 1, 1, 1, 2**60], 2**60)
+check_puzzle([2**63 - 1], 2**63 - 1)
+
+# These have from one way to eight, so that the last row is of every length.
+for price in 36, 22, 33, 16, 18, 19, 13, 17:
+    check_puzzle([2, 3, 4, 7], price)
