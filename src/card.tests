@@ -1,4 +1,5 @@
 import ./helpers { shown, solved }
+import ./puzzle { Tags }
 
 test "a card shows the price, the tags and a hint, and nothing of the answer" {
   expect shown(draw(solved([2, 3, 7], 8))) == [
@@ -11,6 +12,39 @@ test "a card shows the price, the tags and a hint, and nothing of the answer" {
     "Can you find both ways?",
     "Use + − × ÷, and each tag at most once. Every step must make a whole number above zero.",
   ]
+}
+
+test "the hint has the operations of the card's grade" {
+  (price, signs) = each((15, "+"), (9, "+ −"), (36, "+ − ×"), (4, "+ − × ÷"))
+  expect shown(draw(solved([3, 12], price))).has("It can be done with {signs}")
+}
+
+test "a card says how many ways there are" {
+  (price, words) = each(
+    (36, "There is just one way."),
+    (22, "Can you find both ways?"),
+    (33, "Can you find all 3 ways?"),
+    (17, "Can you find all 8 ways?"),
+  )
+  expect shown(draw(solved([2, 3, 4, 7], price))).has(words)
+}
+
+test "every card of a hand has its own words, and no others" {
+  hands: List<Tags> = [[7], [4, 4], [2, 3, 7], [2, 3, 4, 7], [1, 1, 2, 2, 3]]
+  tags = hands[each(0..5)]
+  for asked in puzzle.puzzles_between(tags, 1, Int.max_value()) {
+    signs = ["+", "+ −", "+ − ×", "+ − × ÷"][asked.grade() - 1]
+    ways = match asked.solutions.size {
+      1 => "There is just one way."
+      2 => "Can you find both ways?"
+      else => "Can you find all {asked.solutions.size} ways?"
+    }
+
+    drawn = draw(asked)
+    expect drawn.contains("<title>Make {asked.price}</title>")
+    expect shown(drawn).join(" | ")
+      == "Make the asking price | {asked.price} | {tags.map(tag => "{tag}").join(" | ")} | It can be done with {signs} | {ways} | {rules}"
+  }
 }
 
 test "a card has a filled star for each grade" {
