@@ -106,6 +106,13 @@ pub fn from_deals(size: HandSize, wishes: Wishes, count: Int, edit rng: Rng) -> 
 
   claim if succeeds { are_different(result) and result.size <= max(count, 0) }
 
+  // A pack is only short if each grade that was wished for has been given up.
+  claim if succeeds and result.size < count {
+    every grade: Grade {
+      if wishes.grade is none or wishes.grade == grade { is_given_up(size, wishes, grade) }
+    }
+  }
+
   var used = Set<(List<Int>, Int)>()
   var turns = Turns { waiting: shuffled_grades(wishes, edit rng) }
   while turns.whose_turn(count) is some(grade) {
@@ -113,11 +120,22 @@ pub fn from_deals(size: HandSize, wishes: Wishes, count: Int, edit rng: Rng) -> 
     invariant every card in turns.pack { used.has((card.tags, card.price)) }
     invariant are_different(turns.pack)
     invariant every waiting in turns.waiting { wishes.grade is none or wishes.grade == waiting }
+    invariant every wished: Grade {
+      if wishes.grade is none or wishes.grade == wished {
+        turns.waiting.has(wished) or is_given_up(size, wishes, wished)
+      }
+    }
 
     turns.end_turn(deal_puzzle(size, Wishes { ..wishes, grade }, edit used, edit rng))
   }
 
   easiest_first(turns.pack)
+}
+
+spec fn is_given_up(size: Int, wishes: Wishes, grade: Grade) -> Bool {
+  any deal_puzzle(dealt, asked, _, _) returned found {
+    found is none and dealt == size and asked == Wishes { ..wishes, grade }
+  }
 }
 
 fn deal_puzzle(
@@ -135,10 +153,29 @@ fn deal_puzzle(
 
   claim every key in old used { used.has(key) }
 
-  for _ in 0..max_deals {
+  // It only gives up when that many hands have had no target that's still unused.
+  claim if succeeds and result is none {
+    targets.targets.calls.size == max_deals and every targets.targets(hand, asked) returned found {
+      hand.size == size
+        and asked == wishes
+        and every each in found { (old used).has((each.tags, each.price)) }
+    }
+  }
+
+  for deal in 0..max_deals {
+    invariant targets.targets.calls.size == deal and identical(used, old used)
+    invariant every targets.targets(hand, asked) returned found {
+      hand.size == size
+        and asked == wishes
+        and every each in found { used.has((each.tags, each.price)) }
+    }
+
     var pool = targets(rng.sample(deck, size).sorted(), wishes)
     rng.shuffle(edit pool)
-    for each in pool {
+    for at, each in pool {
+      invariant identical(used, old used)
+      invariant every earlier in pool[..at] { used.has((earlier.tags, earlier.price)) }
+
       if used.add((each.tags, each.price)) { return each }
     }
   }
