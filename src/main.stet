@@ -8,7 +8,11 @@ import ./pack { HandSize }
 import ./puzzle { Positive, Puzzle, Tags, max_tags }
 import ./report
 import ./saving
-import ./targets { Wishes }
+import ./targets { Wishes, is_target }
+
+// No command saves a card before that puzzle's key is in the same folder, or writes any other file.
+claim before saving.save_card(folder, asked) { saving.save_key(folder, asked) returned _ }
+claim never uses files except [io.make_folders, saving.save_key, saving.save_card]
 
 // Makes puzzles in which a few numbered tags have to reach a price by +, −, × and ÷.
 type Command =
@@ -57,6 +61,10 @@ fn list_targets(tags: Tags, wishes: Wishes) {
 }
 
 fn choose_pack(tags: TagsOrNone, options: Cards, wishes: Wishes, seed: Int) -> List<Puzzle> {
+  claim if succeeds {
+    result.size <= options.count and every card in result { is_target(card, wishes) }
+  }
+
   var rng = random.new(seed)
   if tags.is_empty() {
     return pack.from_deals(options.deal else 4, wishes, options.count, edit rng)
@@ -70,6 +78,13 @@ fn choose_pack(tags: TagsOrNone, options: Cards, wishes: Wishes, seed: Int) -> L
 }
 
 fn make_cards(tags: TagsOrNone, options: Cards, wishes: Wishes) {
+  // Nothing is saved unless the whole pack was found.
+  claim before saving.save(_, card) {
+    any choose_pack(_, _, _, _) returned chosen {
+      chosen.size == options.count and chosen.has(card)
+    }
+  }
+
   seed = options.seed else Random.below(1_000_000)
   chosen = choose_pack(tags, options, wishes, seed)
   if chosen.size < options.count {

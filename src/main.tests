@@ -1,6 +1,6 @@
 // These tests run the real main on a simulated machine.
 import server/scenarios {
-  CommandResult, check_concurrent, read_file, run_command, start_command, write_file,
+  CommandResult, check_concurrent, power_loss, read_file, run_command, start_command, write_file,
 }
 import ./card
 import ./helpers { solved }
@@ -56,6 +56,19 @@ test "a card isn't saved if its key can't be" with scenarios {
     write_file("week/grade2-8-from-2-3-7.key.svg/in-the-way", "")
     expect run_command("solve 7 3 2 -p 8 --out week").exit_code == 3
     expect read_file("week/grade2-8-from-2-3-7.card.svg") is none
+  })
+}
+
+test "no crash or failing disk leaves a card without its whole key" with scenarios {
+  with_tool(() => {
+    ended = simulate(() => run_command("cards 12 3 -n 2 --seed 7 -o week"))
+    power_loss()
+    for (price, name) in [(15, "week/grade1-15-from-3-12"), (36, "week/grade3-36-from-3-12")] {
+      if ended.exit_code == 0 or read_file("{name}.card.svg") is not none {
+        expect read_file("{name}.card.svg") == card.draw(solved([3, 12], price))
+        expect read_file("{name}.key.svg") == key.draw(solved([3, 12], price))
+      }
+    }
   })
 }
 

@@ -13,7 +13,7 @@ fn base_name(puzzle: Puzzle) -> Text {
 
 // Returns the name of the card's file.
 pub fn save(folder: Path, puzzle: Puzzle) -> Text {
-  claim before save_card(_, _) { save_key(folder, puzzle) returned _ }
+  claim if succeeds { save_card(folder, puzzle) returned _ }
 
   io.make_folders(folder)
   save_key(folder, puzzle)
@@ -28,6 +28,8 @@ fn save_key(folder: Path, puzzle: Puzzle) {
 }
 
 fn save_card(folder: Path, puzzle: Puzzle) -> Text {
+  claim if succeeds { io.save returned _ }
+
   name = "{base_name(puzzle)}.card.svg"
   io.save("{folder}/{name}", card.draw(puzzle))
   name
