@@ -1,4 +1,5 @@
 import ./helpers { parse }
+import ./search
 
 test "a step has to come to a positive whole number" {
   expect Operation.subtract.apply(5, 3) == 2
@@ -19,4 +20,8 @@ test "only the brackets that matter are written" {
   text = each("7", "(9 − 2) × 3", "9 − (5 − 2)", "9 + (5 + 2)", "12 ÷ (6 ÷ 3)", "8 ÷ (1 + 3) × 5")
   expect parse(text).text() == text
   expect parse(text).bracket_count() == text.count("(")
+}
+
+test "every expression's text reads back as the same steps" {
+  for written in search.expressions([24, 6, 2, 1]) { expect parse(written.text()) == written }
 }

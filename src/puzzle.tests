@@ -1,3 +1,4 @@
+import ./expression { TooLarge }
 import ./helpers { solved }
 
 fn ways(tags: Tags, price: Int) -> List<Text> {
@@ -28,4 +29,43 @@ test "the grade comes from the easiest solution" {
   expect solved([3, 4, 12], 9).grade() == 2
   expect solved([3, 4], 12).grade() == 3
   expect solved([3, 12], 4).grade() == 4
+}
+
+// The grade, the steps and the brackets as a reader would count them, and the results along the
+// way.
+fn reading_effort(way: Expression) -> (Int, Int, Int, Int) {
+  text = way.text()
+  signs = ["+", "−", "×", "÷"]
+  hardest = signs.find_last_where(sign => text.contains(sign)) else 0
+  (hardest, signs.sum(sign => text.count(sign)), text.count("("), results_total(way))
+}
+
+fn results_total(way: Expression) -> Int {
+  :step(_, left, right, value) = way else return 0
+  value + results_total(left.value) + results_total(right.value)
+}
+
+type SmallTag = Int where 1 <= it <= 12
+type SmallHand = List<SmallTag> where 1 <= it.size <= 4
+
+test "ways go from easy to hard, each in the arrangement that reads best" (hand: SmallHand) {
+  set_time_limit(120s)
+  tags: Tags = hand.map(tag => Int(tag))
+  var shown = Map<Text, Expression>()
+  for found in puzzles_between(tags, 1, Int.max_value()) {
+    expect found.solutions.map(way => reading_effort(way)).is_sorted()
+    for way in found.solutions { shown[shape(way)] = way }
+  }
+
+  for written in search.expressions(tags) {
+    expect reading_effort(shown[shape(written)]) <= reading_effort(written)
+  }
+}
+
+test "tags are refused only when a step would really overflow" {
+  largest = Int.max_value()
+  expect ways([1, largest - 1], largest) == ["1 + {largest - 1}"]
+  expect ways([7, largest / 7], largest) == ["7 × {largest / 7}"]
+  expect solve([1, largest], 1) fails TooLarge {}
+  expect solve([7, largest / 7 + 1], 7) fails TooLarge {}
 }
