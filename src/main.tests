@@ -106,6 +106,25 @@ test "cards saves a card and a key for each price that it lists" with scenarios 
   })
 }
 
+test "cards deals what its options ask for, and saves each card that it lists" with scenarios {
+  (option, size) = each(("--deal 3", 3), ("", 4))
+  with_tool(() => {
+    wishes = "-g 3 --max-ways 1 --min-price 50 --max-price 70"
+    rows = run_command("cards {option} {wishes} -n 3 --seed 1 -o week").stdout.lines()
+    expect rows.size == 5
+    for row in rows[1..4] {
+      numbers = row.words().filter_map(word => word.to_int())
+      (price, tags) = (numbers[0], numbers[3..].map(tag => Positive(tag)))
+      expect 50 <= price <= 70 and numbers[1..3] == [3, 1] and tags.size == size
+
+      name = "grade3-{price}-from-{tags.map(tag => "{tag}").join("-")}"
+      expect row.ends_with(" {name}.card.svg")
+      expect read_file("week/{name}.card.svg") == card.draw(solved(tags, price))
+      expect read_file("week/{name}.key.svg") == key.draw(solved(tags, price))
+    }
+  })
+}
+
 test "the seed that's printed repeats a deal, and another seed doesn't" with scenarios {
   with_tool(() => {
     first = run_command("cards -o week")

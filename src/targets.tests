@@ -24,3 +24,6 @@ test "a price with too many ways isn't chosen" {
   expect not prices([2, 3, 7], Wishes { ..any_price, max_ways: 1 }).has(8)
   expect prices([2, 3, 7], Wishes { ..any_price, max_ways: 1 }).has(12)
 }
+
+// These are the defaults that README.md gives.
+expect Wishes { grade: none } == Wishes { min_price: 10, max_price: 200, max_ways: 3, grade: none }
