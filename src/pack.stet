@@ -164,11 +164,6 @@ fn deal_puzzle(
 
   for deal in 0..max_deals {
     invariant targets.targets.calls.size == deal and identical(used, old used)
-    invariant every targets.targets(hand, asked) returned found {
-      hand.size == size
-        and asked == wishes
-        and every each in found { used.has((each.tags, each.price)) }
-    }
 
     var pool = targets(rng.sample(deck, size).sorted(), wishes)
     rng.shuffle(edit pool)

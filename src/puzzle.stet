@@ -155,7 +155,7 @@ fn first_of_each_shape(ways: [Expression]) -> List<Expression> {
         and is_rearrangement(way, listed) == (shape_text(listed) == shape_text(way))
     } by {
       shapes_match_rearrangements(listed, way)
-      shapes_match_rearrangements(way, listed)
+      shapes_match_rearrangements(way, listed)  // The claims use both orders.
     }
 
     if seen.add(shape(way)) { kept.push(way) }

@@ -76,7 +76,7 @@ pub proof fn rearranging_keeps_the_tags(a: Expression, b: Expression) {
       tags_in(a).count_of(tag) == tags_in(b).count_of(tag)
     } by {
       terms_have_the_tags(tag, a)
-      terms_have_the_tags(tag, b)
+      terms_have_the_tags(tag, b)  // Neither side loses a tag by being split into terms.
     }
   }
 }

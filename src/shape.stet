@@ -10,7 +10,6 @@ import ./rearrangement { Term, is_rearrangement, node_count, pair_off, spread, t
 pub fn shape(expression: Expression) -> Text {
   claim result == shape_text(expression)
 
-  proof unfold shape_text(expression)
   :step(operation, _, _, _) = expression else return "{expression.value()}"
   var texts = List<Text>()
   collect_terms(edit texts, expression, operation.is_scaling, is_inverted: false)

@@ -21,6 +21,7 @@ proof fn terms_have_the_tags(tag: Int, whole: Expression) {
   claim whole is :tag(_) or uses_of(tag, terms(whole)) == tags_in(whole).count_of(tag)
 
   if whole is :step(operation, left, right, _) {
+    // The terms are those of the left side, and then those of the right.
     spreading_keeps_the_tags(tag, if is_of_sums(operation) { :add } else { :multiply }, left.value)
     spreading_keeps_the_tags(tag, operation, right.value)
   }

@@ -57,8 +57,6 @@ spec fn is_ascending(texts: [[u8]]) -> Bool { texts.sorted((a, b) => a < b) }
 proof fn one_order(a: [[u8]], b: [[u8]]) {
   require is_ascending(a), is_ascending(b), is_permutation(a, b)
   claim a == b
-
-  permutation_sorted(a, b, (x, y) => x < y)
 }
 
 proof fn term_texts_are_mapped(some_terms: [Term]) {
@@ -126,6 +124,8 @@ proof fn joined_pieces_agree(a: [[u8]], b: [[u8]]) {
   (a_front, a_last) = (a[..a.size - 1], a[a.size - 1])
   (b_front, b_last) = (b[..b.size - 1], b[b.size - 1])
   if a.size == 1 { piece_has_no_last_word(a_last, b_front.join(" "), b_last) }
+
+  // One piece can't pass for several, on either side.
   if b.size == 1 { piece_has_no_last_word(b_last, a_front.join(" "), a_last) }
   if a.size > 1 and b.size > 1 {
     last_pieces_agree(a_front.join(" "), a_last, b_front.join(" "), b_last)
@@ -137,9 +137,8 @@ proof fn shape_is_one_piece(expression: Expression) {
   decreases 2 * node_count(expression)
   claim is_one_piece(shape_text(expression))
 
-  unfold shape_text(expression)
   if expression is :tag(value) {
-    plain_is_one_piece(signed_decimal(value))
+    plain_is_one_piece(signed_decimal(value))  // A number has no spaces or brackets.
     return
   }
 
@@ -166,13 +165,11 @@ proof fn steps_agree(a: Expression, b: Expression) {
   claim (shape_text(a) == shape_text(b))
     == is_permutation(term_texts(terms(a)), term_texts(terms(b)))
 
-  unfold shape_text(a)
-  unfold shape_text(b)
   (ours, theirs) = (term_texts(terms(a)), term_texts(terms(b)))
   if is_permutation(ours, theirs) { one_order(in_order(ours), in_order(theirs)) }
   if shape_text(a) == shape_text(b) {
     terms_are_pieces(terms(a))
-    terms_are_pieces(terms(b))
+    terms_are_pieces(terms(b))  // So each text splits back into its terms in just one way.
     joined_pieces_agree(in_order(ours), in_order(theirs))
   }
 }
@@ -180,8 +177,6 @@ proof fn steps_agree(a: Expression, b: Expression) {
 proof fn term_texts_agree(a: Term, b: Term) {
   claim (term_text(a) == term_text(b))
     == (a.sign == b.sign and shape_text(a.part) == shape_text(b.part))
-
-  cases a.sign, b.sign
 }
 
 proof fn texts_match_rearrangements(a: Expression, b: Expression) {
@@ -191,9 +186,6 @@ proof fn texts_match_rearrangements(a: Expression, b: Expression) {
   if a is :step(_, _, _, _) and b is :step(_, _, _, _) {
     steps_agree(a, b)
     texts_pair_off(terms(a), terms(b))
-  } else {
-    unfold shape_text(a)
-    unfold shape_text(b)
   }
 }
 
@@ -228,10 +220,4 @@ proof fn first_has_a_partner(a: [[u8]], b: [[u8]]) {
   require a.size >= 1
   claim is_permutation(a, b)
     == any at in 0..b.size { a[0] == b[at] and is_permutation(a[1..], b.without(at)) }
-
-  prove every at in 0..b.size {
-    if a[0] == b[at] {
-      is_permutation(a, b) == is_permutation(a[1..], b.without(at))
-    }
-  }
 }

@@ -5,7 +5,7 @@ proof fn short_ways_have_near_prices(puzzle: Puzzle) {
   claim every way in puzzle.solutions {
     if tags_in(way).size <= 1 { puzzle.tags.has(puzzle.price) }
   } by {
-    short_way_is_near(way, puzzle.tags)
+    short_way_is_near(way, puzzle.tags)  // A way with no steps is a tag.
   }
 
   claim every way in puzzle.solutions {
@@ -55,7 +55,7 @@ proof fn near_prices_have_short_ways(puzzle: Puzzle) {
     written: Expression =
       :step(operation, Frozen.of(:tag(tags[i])), Frozen.of(:tag(tags[j])), price)
     prove tags_in(written) == [tags[i], tags[j]]
-    listed_way_is_as_short(puzzle, written)
+    listed_way_is_as_short(puzzle, written)  // The key has this step, or a rearrangement of it.
   }
 }
 
