@@ -48,17 +48,36 @@ The exit code is 1 if there's no such puzzle, 2 for a wrong argument, and 3 if t
 
 ## What's proved
 
+**Solutions**
 - Every solution that's found makes the price, uses each tag at most once, and comes to a positive whole number at every step.
-- The search misses no expression, so a price that "can't be made" really can't.
-- Each group of expressions that make the price is listed exactly once. Which expressions belong in one group is only tested.
+- No way is missed: any solution that a pupil can write is a rearrangement of one that's listed. A price that "can't be made" really can't.
+- No way is listed twice: no two that are listed are rearrangements of each other. Ways that use different numbers are never merged.
 - The operations of a price's grade are enough to make it, and those of a lower grade aren't.
-- Every price in a list of targets is within the range, the number of ways and the grade that were asked for.
-- A card is saved only after its key has been.
+
+**Targets**
+- A list of targets has every price that fits the request, once, and no other. A price fits if it has the range, the number of ways and the grade that were asked for, and isn't on a tag or one step away. With just two tags, one step is allowed.
+
+**Packs**
+- Every card's price fits the request. No two cards are the same puzzle, and there are never more than were asked for.
+- With given tags, every card has those tags, and a pack is only short if it already has every price that fits. No grade is two cards behind another, unless it has no price left.
+- With dealt tags, each card has the right number of tags from the deck, with no repeats. A pack is only short if, for each grade that was asked for, 300 hands in a row had nothing new.
+
+**Saving**
+- A card is saved only after the same puzzle's key has been saved in the same folder.
+- `cards` saves nothing unless it found the whole pack, and saves only puzzles from that pack.
+
+## Where the proofs stop
+
+- They cover calls that finish and succeed. Overflow is checked at run time: tags are refused if any step with them would pass 2⁶³ − 1. That no other tags are refused is only tested.
+- "Rearrangement" means what `src/rearrangement.stet` defines: the same terms of a sum or a product, in any order and bracketing. The code that merges ways is written separately, and proved to agree with it. That the definition is the right one is tested: an independent model has to find the same ways, with the same grades, for every price that its test hands can make.
+- They're about puzzles as data. Reading the command line into a request, and turning a puzzle into text, pictures and file names, are only tested.
+- Nothing is proved about which hands are dealt, so a very rare request may be refused though it's possible.
 
 ## What's only tested
 
-- That the groups are just the rearrangements. Solution counts and grades are compared with an independent model, for every price that its test hands can make.
-- That obvious prices are left out, and that a pack's cards are all different, fit the request and are spread over the grades.
-- The command line, the printed text and the pictures. One test reads keys by following their lines, and redoes their arithmetic.
-
-Overflow is checked at run time: tags are refused if any step with them would pass 2⁶³ − 1.
+- That a dealt pack is spread over the grades, and that a seed repeats a pack.
+- That ways, targets and packs go from easy to hard, and that each way is shown in the arrangement that reads best.
+- The options, the exit codes and the printed text, and that a written way reads back as the same steps.
+- A card's stars and all of its words, at every grade and for different numbers of ways, so that it gives no answer away. Nothing checks where they sit on the card.
+- Keys, for sample puzzles with from one way to hundreds. A script follows each tree's lines, redoes its arithmetic, and compares it with the way written under it and with the panel's stars. It checks that trees stay inside their panels, and panels on the page. Widths of text are estimated, since the viewer chooses the font.
+- That a crash, a failing disk or a power cut leaves no card without its whole key. These are simulated.
