@@ -33,6 +33,20 @@ test "a pack that's asked for too much has every target once" {
   expect tens.map(each => each.tags).sorted() == [[2, 8], [3, 7], [4, 6]]
 }
 
+// Of the 1,001 hands of four, only 12, 15, 20 and 25 add up to 72 or more.
+test "a card that only one hand can make is found, whatever the seed" {
+  set_time_limit(120s)
+  var rng = random.new(each(0..4))
+  expect from_deals(4, Wishes { min_price: 72, grade: 1 }, 1, edit rng)
+    == [solved([12, 15, 20, 25], 72)]
+}
+
+test "a grade that only one hand can make still has its turn" {
+  set_time_limit(120s)
+  var rng = random.new(each(0..4))
+  expect grades(from_deals(4, Wishes { min_price: 72, grade: none }, 3, edit rng)) == [1, 3, 4]
+}
+
 type Few = Int where 1 <= it <= 6
 type SmallHand = Int where 2 <= it <= 4
 
