@@ -16,6 +16,10 @@ spec fn are_different(cards: [Puzzle]) -> Bool {
   cards.all_distinct(card => (card.tags, card.price))
 }
 
+spec fn is_in(possible: Puzzle, cards: [Puzzle]) -> Bool {
+  any card in cards { card.tags == possible.tags and card.price == possible.price }
+}
+
 // Whether these are `size` numbers from the deck, with no repeats. They're in order, so two cards
 // can't be one puzzle with its tags swapped around.
 spec fn is_hand(tags: [Int], size: Int) -> Bool {
@@ -110,6 +114,24 @@ pub fn from_deals(size: HandSize, wishes: Wishes, count: Int, edit rng: Rng) -> 
   claim if succeeds and result.size < count {
     every grade: Grade {
       if wishes.grade is none or wishes.grade == grade { is_given_up(size, wishes, grade) }
+    }
+  }
+
+  // A pack is only short if it has every puzzle that any hand can make.
+  claim if succeeds and result.size < count {
+    every possible: Puzzle {
+      if is_hand(possible.tags, size) and is_target(possible, wishes) { is_in(possible, result) }
+    }
+  }
+
+  // A grade only falls behind when no hand has a price left for it.
+  claim if succeeds {
+    every possible: Puzzle {
+      if is_hand(possible.tags, size)
+          and is_target(possible, wishes)
+          and not keeps_up(possible.grade(), result) {
+        is_in(possible, result)
+      }
     }
   }
 
