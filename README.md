@@ -13,7 +13,7 @@ This deals four tags to each of five cards, spread over the grades. It saves a `
     ./asking-price cards 2 7 12 25 --count 3 --out week
     ./asking-price cards --deal 5 --grade 4 --max-ways 1 --out hard
 
-By default, a price is from 10 to 200 and has at most three solutions. `--min-price`, `--max-price` and `--max-ways` change that.
+By default, a price is from 10 to 200 and has at most three solutions. `--min-price`, `--max-price` and `--max-ways` change that. If few hands fit, it tries every one before it gives up, which can take a minute or two with `--deal 5`.
 
 ## See what some tags can make
 
@@ -60,7 +60,7 @@ The exit code is 1 if there's no such puzzle, 2 for a wrong argument, and 3 if t
 **Packs**
 - Every card's price fits the request. No two cards are the same puzzle, and there are never more than were asked for.
 - With given tags, every card has those tags, and a pack is only short if it already has every price that fits. No grade is two cards behind another, unless it has no price left.
-- With dealt tags, each card has the right number of tags from the deck, with no repeats. A pack is only short if, for each grade that was asked for, 300 hands in a row had nothing new.
+- With dealt tags, each card has the right number of tags from the deck, with no repeats. A pack is only short if it already has every puzzle that fits, from any hand. No grade is two cards behind another, unless no hand has a price left for it.
 
 **Saving**
 - A card is saved only after the same puzzle's key has been saved in the same folder.
@@ -71,11 +71,10 @@ The exit code is 1 if there's no such puzzle, 2 for a wrong argument, and 3 if t
 - They cover calls that finish and succeed. Overflow is checked at run time: tags are refused if any step with them would pass 2⁶³ − 1. That no other tags are refused is only tested.
 - "Rearrangement" means what `src/rearrangement.stet` defines: the same terms of a sum or a product, in any order and bracketing. The code that merges ways is written separately, and proved to agree with it. That the definition is the right one is tested: an independent model has to find the same ways, with the same grades, for every price that its test hands can make.
 - They're about puzzles as data. Reading the command line into a request, and turning a puzzle into text, pictures and file names, are only tested.
-- Nothing is proved about which hands are dealt, so a very rare request may be refused though it's possible.
 
 ## What's only tested
 
-- That a dealt pack is spread over the grades, and that a seed repeats a pack.
+- Which numbers are in the deck, that hands vary from card to card, and that a seed repeats a pack.
 - That ways, targets and packs go from easy to hard, and that each way is shown in the arrangement that reads best.
 - The options, the exit codes and the printed text, and that a written way reads back as the same steps.
 - A card's stars and all of its words, at every grade and for different numbers of ways, so that it gives no answer away. Nothing checks where they sit on the card.

@@ -3,8 +3,9 @@ import cli
 import io
 import random
 import system
+import ./dealing { HandSize }
 import ./expression { TooLarge }
-import ./pack { HandSize }
+import ./pack
 import ./puzzle { Positive, Puzzle, Tags, max_tags }
 import ./report
 import ./saving

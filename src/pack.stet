@@ -1,16 +1,9 @@
 // Chooses a pack of different puzzles, spread over the grades.
 import random { Rng }
+import ./dealing { Dealer, HandSize, is_hand }
 import ./grade { Grade, all_grades }
-import ./puzzle { Positive, Puzzle, Tags, max_tags, ways_and_grade_are_fixed }
+import ./puzzle { Puzzle, Tags, ways_and_grade_are_fixed }
 import ./targets { Wishes, has_every_target, is_target, targets }
-
-pub type HandSize = Int where 2 <= it <= max_tags, "has to be from 2 to 5"
-
-// There's no 1, since multiplying or dividing by it pads a key with dull solutions.
-const deck: List<Positive> = [2, 3, 4, 5, 6, 7, 8, 9, 10, 11, 12, 15, 20, 25]
-
-// A grade is given up when this many hands in a row have nothing new for it.
-const max_deals = 300
 
 spec fn are_different(cards: [Puzzle]) -> Bool {
   cards.all_distinct(card => (card.tags, card.price))
@@ -18,14 +11,6 @@ spec fn are_different(cards: [Puzzle]) -> Bool {
 
 spec fn is_in(possible: Puzzle, cards: [Puzzle]) -> Bool {
   any card in cards { card.tags == possible.tags and card.price == possible.price }
-}
-
-// Whether these are `size` numbers from the deck, with no repeats. They're in order, so two cards
-// can't be one puzzle with its tags swapped around.
-spec fn is_hand(tags: [Int], size: Int) -> Bool {
-  tags.size == size
-    and (every tag in tags { deck.has(tag) })
-    and tags.strictly_sorted((a, b) => a < b)
 }
 
 spec fn count_at(grade: Int, cards: [Puzzle]) -> Int { cards.count(card => card.grade() == grade) }
@@ -102,20 +87,13 @@ fn draw_puzzle(edit pool: List<Puzzle>, grade: Grade) -> Puzzle? {
   pool.remove(at)
 }
 
-// Each card is dealt its own tags. Returns fewer than `count` if the deals stop finding prices.
+// Each card is dealt its own tags. Returns fewer than `count` only if no hand has any more.
 pub fn from_deals(size: HandSize, wishes: Wishes, count: Int, edit rng: Rng) -> List<Puzzle> {
   claim if succeeds {
     every card in result { is_hand(card.tags, size) and is_target(card, wishes) }
   }
 
   claim if succeeds { are_different(result) and result.size <= max(count, 0) }
-
-  // A pack is only short if each grade that was wished for has been given up.
-  claim if succeeds and result.size < count {
-    every grade: Grade {
-      if wishes.grade is none or wishes.grade == grade { is_given_up(size, wishes, grade) }
-    }
-  }
 
   // A pack is only short if it has every puzzle that any hand can make.
   claim if succeeds and result.size < count {
@@ -135,69 +113,27 @@ pub fn from_deals(size: HandSize, wishes: Wishes, count: Int, edit rng: Rng) -> 
     }
   }
 
-  var used = Set<(List<Int>, Int)>()
+  var dealer = Dealer(size, wishes)
   var turns = Turns { waiting: shuffled_grades(wishes, edit rng) }
   while turns.whose_turn(count) is some(grade) {
+    invariant dealer.size == size and dealer.wishes == wishes
     invariant every card in turns.pack { is_hand(card.tags, size) and is_target(card, wishes) }
-    invariant every card in turns.pack { used.has((card.tags, card.price)) }
-    invariant are_different(turns.pack)
-    invariant every waiting in turns.waiting { wishes.grade is none or wishes.grade == waiting }
-    invariant every wished: Grade {
-      if wishes.grade is none or wishes.grade == wished {
-        turns.waiting.has(wished) or is_given_up(size, wishes, wished)
+    invariant every card in turns.pack { dealer.dealt.has((card.tags, card.price)) }
+    invariant every key in dealer.dealt {
+      any card in turns.pack { key == (card.tags, card.price) }
+    }
+
+    invariant are_different(turns.pack) and turns.pack.size <= max(count, 0)
+    invariant every possible: Puzzle {
+      if is_hand(possible.tags, size) and is_target(possible, wishes) {
+        turns.waiting.has(possible.grade()) or dealer.dealt.has((possible.tags, possible.price))
       }
     }
 
-    turns.end_turn(deal_puzzle(size, Wishes { ..wishes, grade }, edit used, edit rng))
+    turns.end_turn(dealer.deal(grade, edit rng))
   }
 
   easiest_first(turns.pack)
-}
-
-spec fn is_given_up(size: Int, wishes: Wishes, grade: Grade) -> Bool {
-  any deal_puzzle(dealt, asked, _, _) returned found {
-    found is none and dealt == size and asked == Wishes { ..wishes, grade }
-  }
-}
-
-fn deal_puzzle(
-  size: HandSize,
-  wishes: Wishes,
-  edit used: Set<(List<Int>, Int)>,
-  edit rng: Rng,
-) -> Puzzle? {
-  claim if succeeds and result is some(chosen) {
-    is_hand(chosen.tags, size)
-      and is_target(chosen, wishes)
-      and not (old used).has((chosen.tags, chosen.price))
-      and used.has((chosen.tags, chosen.price))
-  }
-
-  claim every key in old used { used.has(key) }
-
-  // It only gives up when that many hands have had no target that's still unused.
-  claim if succeeds and result is none {
-    targets.targets.calls.size == max_deals and every targets.targets(hand, asked) returned found {
-      hand.size == size
-        and asked == wishes
-        and every each in found { (old used).has((each.tags, each.price)) }
-    }
-  }
-
-  for deal in 0..max_deals {
-    invariant targets.targets.calls.size == deal and identical(used, old used)
-
-    var pool = targets(rng.sample(deck, size).sorted(), wishes)
-    rng.shuffle(edit pool)
-    for at, each in pool {
-      invariant identical(used, old used)
-      invariant every earlier in pool[..at] { used.has((earlier.tags, earlier.price)) }
-
-      if used.add((each.tags, each.price)) { return each }
-    }
-  }
-
-  none
 }
 
 // The order is random so that a short pack doesn't always get the lowest grades.

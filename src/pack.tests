@@ -1,5 +1,6 @@
 import random
 import ./helpers { solved }
+import ./puzzle { Positive }
 
 const usual = Wishes { grade: none }
 

@@ -1,0 +1,132 @@
+// Deals puzzles that each have their own hand of tags from the deck.
+import random { Rng }
+import ./grade { Grade, all_grades }
+import ./puzzle { Positive, Puzzle, Tags, max_tags, ways_and_grade_are_fixed }
+import ./targets { Wishes, is_target, targets }
+
+pub type HandSize = Int where 2 <= it <= max_tags, "has to be from 2 to 5"
+
+// There's no 1, since multiplying or dividing by it pads a key with dull solutions.
+const deck: List<Int> = [2, 3, 4, 5, 6, 7, 8, 9, 10, 11, 12, 15, 20, 25]
+
+// Whether these are `size` numbers from the deck, with no repeats. They're in order, so two cards
+// can't be one puzzle with its tags swapped around.
+pub spec fn is_hand(tags: [Int], size: Int) -> Bool {
+  tags.size == size
+    and (every tag in tags { deck.has(tag) })
+    and tags.strictly_sorted((a, b) => a < b)
+}
+
+// There are at most 2,002, which is few enough to try them all.
+fn all_hands(size: Int) -> List<List<Int>> {
+  require size >= 0
+  claim every hand in result { is_hand(hand, size) }
+  claim every hand: [Int] {
+    if is_hand(hand, size) { result.has(hand) }
+  }
+
+  if size == 0 { return [[]] }
+  shorter = all_hands(size - 1)
+  hands = shorter.flat_map(lower => with_one_higher(lower))
+  prove every hand: [Int] {
+    if is_hand(hand, size) { hands.has(hand) }
+  } by {
+    prove is_hand(hand[..size - 1], size - 1)
+    prove hand == hand[..size - 1] + [hand[size - 1]]
+  }
+
+  hands
+}
+
+fn with_one_higher(lower: [Int]) -> List<List<Int>> {
+  claim every hand in result {
+    if is_hand(lower, lower.size) { is_hand(hand, lower.size + 1) }
+  }
+
+  claim every highest in deck {
+    if is_hand(lower + [highest], lower.size + 1) { result.has(lower + [highest]) }
+  }
+
+  deck.filter(highest => lower.all(tag => tag < highest)).map(highest => lower + [highest])
+}
+
+pub type Dealer {
+  pub readonly size: HandSize,
+  pub readonly wishes: Wishes,
+  pub readonly dealt: Set<(List<Int>, Int)>,  // the tags and the price of each puzzle so far
+  hands: List<List<Int>>,
+
+  // A hand has nothing left at these grades, so it needn't be solved again to find that out.
+  spent: Set<(List<Int>, Int)>,
+}
+  claim every hand in @hands { is_hand(hand, @size) }
+  claim every hand: [Int] {
+    if is_hand(hand, @size) { @hands.has(hand) }
+  }
+  claim every possible: Puzzle {
+    if @spent.has((possible.tags, possible.grade())) and is_target(possible, @wishes) {
+      @dealt.has((possible.tags, possible.price))
+    }
+  }
+
+pub fn Dealer.new(size: HandSize, wishes: Wishes) -> Dealer {
+  claim result.size == size and result.wishes == wishes and result.dealt.is_empty()
+
+  Dealer { size, wishes, dealt: Set(), hands: all_hands(size), spent: Set() }
+}
+
+// Whether every puzzle of this grade that any hand can make has been dealt.
+pub spec fn Dealer.has_run_out(self, grade: Int) -> Bool {
+  every possible: Puzzle {
+    if is_hand(possible.tags, @size)
+        and is_target(possible, @wishes)
+        and possible.grade() == grade {
+      @dealt.has((possible.tags, possible.price))
+    }
+  }
+}
+
+// Returns a puzzle that hasn't been dealt yet, or none if no hand has one at this grade.
+pub fn Dealer.deal(edit self, grade: Grade, edit rng: Rng) -> Puzzle? {
+  claim @size == old @size and @wishes == old @wishes
+  claim if succeeds and result is some(chosen) {
+    is_hand(chosen.tags, @size) and is_target(chosen, @wishes) and chosen.grade() == grade
+  }
+
+  claim if succeeds and result is some(chosen) {
+    not (old @dealt).has((chosen.tags, chosen.price)) and every key: (List<Int>, Int) {
+      @dealt.has(key) == ((old @dealt).has(key) or key == (chosen.tags, chosen.price))
+    }
+  }
+
+  claim if succeeds and result is none { identical(@dealt, old @dealt) and @has_run_out(grade) }
+
+  rng.shuffle(edit @hands)
+  for at, hand in @hands {
+    invariant identical(@dealt, old @dealt)
+    invariant every earlier in @hands[..at] { @spent.has((earlier, grade)) }
+
+    if @spent.has((hand, grade)) { continue }
+    found = targets(hand.map(tag => Positive(tag)), @wishes)
+    unused = found.filter(each => not @dealt.has((each.tags, each.price)))
+    prove every possible: Puzzle {
+      every each in found {
+        if possible.tags == hand and possible.price == each.price {
+          possible.grade() == each.grade()
+        }
+      }
+    } by {
+      ways_and_grade_are_fixed(possible, each)
+    }
+
+    for other in all_grades {
+      if unused.all(each => each.grade() != other) { _ = @spent.add((copy hand, other)) }
+    }
+
+    chosen = rng.choice(unused.filter(each => each.grade() == grade)) else continue
+    _ = @dealt.add((chosen.tags, chosen.price))
+    return chosen
+  }
+
+  none
+}

@@ -1,0 +1,18 @@
+import random
+
+test "hands are made from 2 to 12, 15, 20 and 25" {
+  expect all_hands(1).join([]) == [2, 3, 4, 5, 6, 7, 8, 9, 10, 11, 12, 15, 20, 25]
+  expect [2, 3, 4, 5].map(size => all_hands(size).size) == [91, 364, 1001, 2002]
+}
+
+test "each puzzle is dealt from all the hands, and not just the last one that worked" {
+  var rng = random.new(each(0..3)), dealer = Dealer(4, Wishes { grade: none })
+  var hands = Set<List<Int>>()
+  for _ in 0..20 {
+    dealt = dealer.deal(3, edit rng) else panic("there are thousands")
+    _ = hands.add(dealt.tags)
+  }
+
+  // Twenty draws from 1,001 hands seldom have a repeat.
+  expect hands.size >= 18
+}
