@@ -63,7 +63,7 @@ The exit code is 1 if there's no such puzzle, 2 for a wrong argument, and 3 if t
 - With dealt tags, each card has the right number of tags from the deck, with no repeats. A pack is only short if it already has every puzzle that fits, from any hand. No grade is two cards behind another, unless no hand has a price left for it.
 
 **Saving**
-- A card is saved only after the same puzzle's key has been saved in the same folder.
+- A card is saved only after the same puzzle's key has been saved in the same folder. Each file holds that puzzle's own card or key, and the two names differ only in their endings.
 - `cards` saves nothing unless it found the whole pack, and saves only puzzles from that pack.
 
 ## Where the proofs stop

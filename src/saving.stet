@@ -11,9 +11,13 @@ fn base_name(puzzle: Puzzle) -> Text {
   "grade{puzzle.grade()}-{puzzle.price}-from-{report.tag_list(puzzle.tags, "-")}"
 }
 
+fn file_in(folder: Path, name: Str) -> Path { "{folder}/{name}" }
+
 // Returns the name of the card's file.
 pub fn save(folder: Path, puzzle: Puzzle) -> Text {
   claim if succeeds { save_card(folder, puzzle) returned _ }
+  claim before save_key(_, saved) { saved == puzzle }
+  claim before save_card(_, saved) { saved == puzzle }
 
   io.make_folders(folder)
   save_key(folder, puzzle)
@@ -22,15 +26,21 @@ pub fn save(folder: Path, puzzle: Puzzle) -> Text {
 
 fn save_key(folder: Path, puzzle: Puzzle) {
   claim if succeeds { io.save returned _ }
+  claim before io.save(path, contents) {
+    path == file_in(folder, "{base_name(puzzle)}.key.svg") and contents == key.draw(puzzle).bytes
+  }
 
   name = "{base_name(puzzle)}.key.svg"
-  io.save("{folder}/{name}", key.draw(puzzle))
+  io.save(file_in(folder, name), key.draw(puzzle))
 }
 
 fn save_card(folder: Path, puzzle: Puzzle) -> Text {
   claim if succeeds { io.save returned _ }
+  claim before io.save(path, contents) {
+    path == file_in(folder, "{base_name(puzzle)}.card.svg") and contents == card.draw(puzzle).bytes
+  }
 
   name = "{base_name(puzzle)}.card.svg"
-  io.save("{folder}/{name}", card.draw(puzzle))
+  io.save(file_in(folder, name), card.draw(puzzle))
   name
 }
