@@ -3,9 +3,9 @@ import cli
 import io
 import random
 import system
-import ./dealing { HandSize }
+import ./dealing { HandSize, is_hand }
 import ./expression { TooLarge }
-import ./pack
+import ./pack { are_different }
 import ./puzzle { Positive, Puzzle, Tags, max_tags }
 import ./report
 import ./saving
@@ -64,6 +64,17 @@ fn list_targets(tags: Tags, wishes: Wishes) {
 fn choose_pack(tags: TagsOrNone, options: Cards, wishes: Wishes, seed: Int) -> List<Puzzle> {
   claim if succeeds {
     result.size <= options.count and every card in result { is_target(card, wishes) }
+  }
+
+  claim if succeeds { are_different(result) }
+  claim if succeeds {
+    every card in result {
+      if tags.is_empty() {
+        is_hand(card.tags, options.deal else 4)
+      } else {
+        card.tags == tags.sorted()
+      }
+    }
   }
 
   var rng = random.new(seed)

@@ -5,7 +5,7 @@ import ./grade { Grade, all_grades }
 import ./puzzle { Puzzle, Tags, ways_and_grade_are_fixed }
 import ./targets { Wishes, has_every_target, is_target, targets }
 
-spec fn are_different(cards: [Puzzle]) -> Bool {
+pub spec fn are_different(cards: [Puzzle]) -> Bool {
   cards.all_distinct(card => (card.tags, card.price))
 }
 
