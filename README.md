@@ -77,6 +77,6 @@ The exit code is 1 if there's no such puzzle, 2 for a wrong argument, and 3 if t
 - Which numbers are in the deck, that hands vary from card to card, and that a seed repeats a pack.
 - That ways, targets and packs go from easy to hard, and that each way is shown in the arrangement that reads best.
 - The options, the exit codes and the printed text, and that a written way reads back as the same steps.
-- A card's stars and all of its words, at every grade and for different numbers of ways, so that it gives no answer away. Nothing checks where they sit on the card.
+- A card's stars and all of its words, at every grade and for different numbers of ways, so that it gives no answer away. For sample puzzles, a script checks that the sign, tags, stars and words stay on the card and clear of each other.
 - Keys, for sample puzzles with from one way to hundreds. A script follows each tree's lines, redoes its arithmetic, and compares it with the way written under it and with the panel's stars. It checks that trees stay inside their panels, and panels on the page. Widths of text are estimated, since the viewer chooses the font.
 - That a crash, a failing disk or a power cut leaves no card without its whole key. These are simulated.

@@ -1,5 +1,5 @@
 #!/usr/bin/env python3
-"""Reads the built program's keys as a teacher would: by following the lines on the page."""
+"""Reads the built program's cards and keys as a teacher would: by following the lines on the page."""
 import ast
 import glob
 import os
@@ -127,7 +127,7 @@ def corners(element):
     x, y, size = get("x", "y", "font-size")
     assert kind == "text" and size > 0
     width = 0.6 * size * len(element.text)
-    left = x if element.get("text-anchor") == "start" else x - width / 2
+    left = x - width * {"start": 0, "middle": 0.5, "end": 1}[element.get("text-anchor", "middle")]
     return [(left, y - 0.75 * size), (left + width, y + 0.2 * size)]
 
 
@@ -140,7 +140,7 @@ def box(element):
     return box_around([(right + scale * x, down + scale * y) for x, y in corners(element)])
 
 
-def check_layout(key):
+def check_key_layout(key):
     page = Box(*numbers(key.get("viewBox")))
     assert numbers(key.get("width") + " " + key.get("height")) == [210, page.bottom / 4]
     panels = key.findall(SVG + "g")
@@ -154,6 +154,29 @@ def check_layout(key):
         tree = panel.find(SVG + "g")
         check_apart([box(label) for label in tree.findall(SVG + "text")])
         check_apart([box(result) for result in tree.findall(SVG + "rect")])
+
+
+# Returns the room that a hanging tag takes up on the card, below its string.
+def check_tag(tag):
+    moved = re.fullmatch(r"translate\((\S+) (\S+)\) rotate\((\S+)\)", tag.get("transform"))
+    right, down, degrees = map(float, moved.groups())
+    outline = tag.find(SVG + "path")
+    assert is_inside(box(tag.find(SVG + "text")), box(outline)), "a number is outside its tag"
+    turned = [complex(x, y) * 1j ** (degrees / 90) for x, y in corners(outline)]
+    return box_around([(right + point.real, down + point.imag) for point in turned])
+
+
+def check_card_layout(card, tags):
+    page = Box(*numbers(card.get("viewBox")))
+    assert (card.get("width"), card.get("height")) == ("210mm", "148.5mm")
+    title, price, *notes = map(box, card.findall(SVG + "text"))
+    sign, face = [box(rect) for rect in card.findall(SVG + "rect[@rx]")]
+    assert is_inside(price, face) and is_inside(face, sign), "the price is outside its sign"
+    hanging = [check_tag(tag) for tag in card.findall(SVG + "g")]
+    assert len(hanging) == len(tags)
+    on_page = [title, sign, *hanging, *map(box, stars(card)), *notes]
+    assert all(is_inside(part, page) for part in on_page), "something is off the card"
+    check_apart(on_page)
 
 
 # Returns the grade of the panel's way.
@@ -186,7 +209,8 @@ def check_puzzle(tags, price):
         f"Grade {grades[0]} · {count}, not counting rearrangements",
     ]
     check_stars(card, grades[0])
-    check_layout(key)
+    check_card_layout(card, tags)
+    check_key_layout(key)
 
 
 check_puzzle([7], 7)
