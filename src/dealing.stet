@@ -1,7 +1,7 @@
 // Deals puzzles that each have their own hand of tags from the deck.
 import random { Rng }
 import ./grade { Grade, all_grades }
-import ./puzzle { Positive, Puzzle, Tags, max_tags, ways_and_grade_are_fixed }
+import ./puzzle { Positive, Puzzle, max_tags }
 import ./targets { Wishes, is_target, targets }
 
 pub type HandSize = Int where 2 <= it <= max_tags, "has to be from 2 to 5"
@@ -103,7 +103,6 @@ pub fn Dealer.deal(edit self, grade: Grade, edit rng: Rng) -> Puzzle? {
 
   rng.shuffle(edit @hands)
   for at, hand in @hands {
-    invariant identical(@dealt, old @dealt)
     invariant every earlier in @hands[..at] { @spent.has((earlier, grade)) }
 
     if @spent.has((hand, grade)) { continue }
@@ -115,8 +114,6 @@ pub fn Dealer.deal(edit self, grade: Grade, edit rng: Rng) -> Puzzle? {
           possible.grade() == each.grade()
         }
       }
-    } by {
-      ways_and_grade_are_fixed(possible, each)
     }
 
     for other in all_grades {

@@ -54,7 +54,6 @@ proof fn near_prices_have_short_ways(puzzle: Puzzle) {
   } by {
     written: Expression =
       :step(operation, Frozen.of(:tag(tags[i])), Frozen.of(:tag(tags[j])), price)
-    prove tags_in(written) == [tags[i], tags[j]]
     listed_way_is_as_short(puzzle, written)  // The key has this step, or a rearrangement of it.
   }
 }
