@@ -3,6 +3,9 @@
 ## Open questions
 - **Do differences and quotients count as sums and products?** We say yes, so `9 − (5 − 2)`, `9 + 2 − 5` and `9 − 5 + 2` are one solution, and so are `12 ÷ (6 ÷ 3)` and `12 × 3 ÷ 6`. Nothing else is merged: `2 + 2` and `2 × 2` are two solutions, as are `7 × 1` and `7 ÷ 1`.
 - **What makes a solution easy?** We take the order in which the operations are taught: +, −, ×, ÷. A solution's grade, from 1 to 4, is that of the hardest one that it uses. The number of steps only breaks ties.
+- **Does anyone need tags in the tens of thousands?** Tags are refused if any step with them would pass 2⁶³ − 1, even a step that has nothing to do with the price. Five tags up to 6,200 always fit, but `solve 10000 20000 30000 40000 50000 --price 150000` is refused. Skipping those steps could miss a way, so the alternative is wider numbers throughout.
+- **Should a card say that rearrangements don't count?** Only the key does. A card says "There is just one way", and a pupil who writes both `4 × 15 + 12 ÷ 6` and `12 ÷ 6 + 15 × 4` may think it's wrong.
+- **Should one end of the price range move the other's default?** It doesn't, so `--max-price 9` or `--min-price 300` alone is refused with "--min-price is above --max-price".
 
 ## Rules that must always hold
 1. Every answer on a key really makes the price, and uses each tag at most once.
