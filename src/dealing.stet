@@ -108,6 +108,8 @@ pub fn Dealer.deal(edit self, grade: Grade, edit rng: Rng) -> Puzzle? {
     if @spent.has((hand, grade)) { continue }
     found = targets(hand.map(tag => Positive(tag)), @wishes)
     unused = found.filter(each => not @dealt.has((each.tags, each.price)))
+
+    // A price has one grade, so a grade that `unused` lacks really has nothing left in this hand.
     prove every possible: Puzzle {
       every each in found {
         if possible.tags == hand and possible.price == each.price {
