@@ -1,9 +1,6 @@
 # Notes
 
 ## Open questions
-- **Do differences and quotients count as sums and products?** We say yes, so `9 − (5 − 2)`, `9 + 2 − 5` and `9 − 5 + 2` are one solution, and so are `12 ÷ (6 ÷ 3)` and `12 × 3 ÷ 6`. Nothing else is merged: `2 + 2` and `2 × 2` are two solutions, as are `7 × 1` and `7 ÷ 1`.
-- **What makes a solution easy?** We take the order in which the operations are taught: +, −, ×, ÷. A solution's grade, from 1 to 4, is that of the hardest one that it uses. The number of steps only breaks ties.
-- **Does anyone need tags in the tens of thousands?** Tags are refused if any step with them would pass 2⁶³ − 1, even a step that has nothing to do with the price. Five tags up to 6,200 always fit, but `solve 10000 20000 30000 40000 50000 --price 150000` is refused. Skipping those steps could miss a way, so the alternative is wider numbers throughout.
 - **Should a card say that rearrangements don't count?** Only the key does. A card says "There is just one way", and a pupil who writes both `4 × 15 + 12 ÷ 6` and `12 ÷ 6 + 15 × 4` may think it's wrong.
 - **Should one end of the price range move the other's default?** It doesn't, so `--max-price 9` or `--min-price 300` alone is refused with "--min-price is above --max-price".
 
@@ -15,8 +12,13 @@
 5. A price's grade is that of its easiest solution: nobody can make it with easier operations.
 6. A price that the program chooses can be made, and in only a few ways.
 7. A card doesn't give its answer away, and is never saved without its key.
+8. Every chosen price is within each end of the range that the teacher gave.
+9. A pack is only short or uneven when no card that fits the teacher's request is left.
+10. A printed key shows every way, each whole on one sheet.
 
 ## Other rules
+- Differences and quotients count as parts of sums and products. So `9 − (5 − 2)`, `9 + 2 − 5` and `9 − 5 + 2` are one solution, and so are `12 ÷ (6 ÷ 3)` and `12 × 3 ÷ 6`. But `2 + 2` and `2 × 2` are two, as are `7 × 1` and `7 ÷ 1`.
+- A solution's grade is that of its hardest operation, in the order + − × ÷. The number of steps only breaks ties.
 - Tags may be left over, and a tag that equals the price is a solution with no steps.
 - Tags with the same number are interchangeable, so swapping them isn't a new solution. The order in which tags are given doesn't matter.
 - Each solution is shown in the arrangement with the fewest brackets, and then the smallest results along the way.

@@ -33,6 +33,8 @@ By default, a price is from 10 to 200 and has at most three solutions. `--min-pr
 
 Add `--out FOLDER` to save its card and key.
 
+Every command refuses tags if any step with them would pass 2⁶³ − 1, even a step that has nothing to do with the price. Five tags up to 6,200 always fit.
+
 ## Grades
 
 A price has the grade of its easiest solution, which a card shows as stars.
@@ -68,7 +70,7 @@ The exit code is 1 if there's no such puzzle, 2 for a wrong argument, and 3 if t
 
 ## Where the proofs stop
 
-- They cover calls that finish and succeed. Overflow is checked at run time: tags are refused if any step with them would pass 2⁶³ − 1. That no other tags are refused is only tested.
+- They cover calls that finish and succeed. Overflow is checked at run time: tags are refused if any step with them would pass 2⁶³ − 1. That no other tags are refused, and that five up to 6,200 fit, is only tested.
 - "Rearrangement" means what `src/rearrangement.stet` defines: the same terms of a sum or a product, in any order and bracketing. The code that merges ways is written separately, and proved to agree with it. That the definition is the right one is tested: an independent model has to find the same ways, with the same grades, for every price that its test hands can make.
 - They're about puzzles as data. Reading the command line into a request, and turning a puzzle into text, pictures and file names, are only tested.
 

@@ -69,3 +69,8 @@ test "tags are refused only when a step would really overflow" {
   expect solve([1, largest], 1) fails TooLarge {}
   expect solve([7, largest / 7 + 1], 7) fails TooLarge {}
 }
+
+// No step with five tags up to 6,200 comes to more than this product.
+test "five tags of 6,200 fit" {
+  expect ways([6200, 6200, 6200, 6200, 6200], 6200.pow(5)) == ["6200 × 6200 × 6200 × 6200 × 6200"]
+}
