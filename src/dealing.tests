@@ -1,4 +1,5 @@
 import random
+import ./helpers { usual }
 
 test "hands are made from 2 to 12, 15, 20 and 25" {
   expect all_hands(1).join([]) == [2, 3, 4, 5, 6, 7, 8, 9, 10, 11, 12, 15, 20, 25]
@@ -6,7 +7,7 @@ test "hands are made from 2 to 12, 15, 20 and 25" {
 }
 
 test "each puzzle is dealt from all the hands, and not just the last one that worked" {
-  var rng = random.new(each(0..3)), dealer = Dealer(4, Wishes { grade: none })
+  var rng = random.new(each(0..3)), dealer = Dealer(4, usual)
   var hands = Set<List<Int>>()
   for _ in 0..20 {
     dealt = dealer.deal(3, edit rng) else panic("there are thousands")

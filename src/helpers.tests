@@ -1,5 +1,8 @@
 import ./expression { Expression, Operation }
 import ./puzzle { Puzzle, Tags }
+import ./request { Request }
+
+pub const usual = Request {}.wishes()
 
 pub fn solved(tags: Tags, price: Int) -> Puzzle {
   puzzle.solve(tags, price) else panic("it can't be made")

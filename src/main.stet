@@ -8,6 +8,7 @@ import ./expression { TooLarge }
 import ./pack { are_different }
 import ./puzzle { Positive, Puzzle, Tags, max_tags }
 import ./report
+import ./request { Request }
 import ./saving
 import ./targets { Wishes, is_target }
 
@@ -17,10 +18,10 @@ claim never uses files except [io.make_folders, saving.save_key, saving.save_car
 
 // Makes puzzles in which a few numbered tags have to reach a price by +, −, × and ÷.
 type Command =
-  | solve(tags: Tags, Solve)     // print every really different way to make a price
-  | targets(tags: Tags, Wishes)  // list the prices that have few solutions, with their grades
+  | solve(tags: Tags, Solve)      // print every really different way to make a price
+  | targets(tags: Tags, Request)  // list the prices that have few solutions, with their grades
   // choose prices and save their cards and keys. With no tags, it deals some
-  | cards(tags: TagsOrNone, Cards, Wishes)
+  | cards(tags: TagsOrNone, Cards, Request)
 
 type TagsOrNone = List<Positive> where it.size <= max_tags, "give at most five tags"
 
@@ -55,8 +56,12 @@ fn solve(tags: Tags, options: Solve) {
   print(report.solutions(found))
 }
 
-fn list_targets(tags: Tags, wishes: Wishes) {
-  found = targets.targets(tags.sorted(), wishes)
+fn list_targets(tags: Tags, asked: Request) {
+  claim before report.targets(listed) {
+    every each in listed { asked.allows(each.price) }
+  }
+
+  found = targets.targets(tags.sorted(), asked.wishes())
   if found.is_empty() { fail NoPuzzle { message: "no price fits. {widening_hint}" } }
   print(report.targets(found))
 }
@@ -89,7 +94,9 @@ fn choose_pack(tags: TagsOrNone, options: Cards, wishes: Wishes, seed: Int) -> L
   pack.from_tags(tags.sorted(), wishes, options.count, edit rng)
 }
 
-fn make_cards(tags: TagsOrNone, options: Cards, wishes: Wishes) {
+fn make_cards(tags: TagsOrNone, options: Cards, asked: Request) {
+  claim before saving.save(_, card) { asked.allows(card.price) }
+
   // Nothing is saved unless the whole pack was found.
   claim before saving.save(_, card) {
     any choose_pack(_, _, _, _) returned chosen {
@@ -98,7 +105,7 @@ fn make_cards(tags: TagsOrNone, options: Cards, wishes: Wishes) {
   }
 
   seed = options.seed else Random.below(1_000_000)
-  chosen = choose_pack(tags, options, wishes, seed)
+  chosen = choose_pack(tags, options, asked.wishes(), seed)
   if chosen.size < options.count {
     shortfall = "found {chosen.size} of {options.count.with_noun("card", "cards")}"
     hint = if chosen.is_empty() { widening_hint } else { "{widening_hint}, or a lower --count" }
@@ -113,8 +120,8 @@ fn make_cards(tags: TagsOrNone, options: Cards, wishes: Wishes) {
 fn run(command: Command) {
   match command {
     :solve(tags, options) => solve(tags, options)
-    :targets(tags, wishes) => list_targets(tags, wishes)
-    :cards(tags, options, wishes) => make_cards(tags, options, wishes)
+    :targets(tags, asked) => list_targets(tags, asked)
+    :cards(tags, options, asked) => make_cards(tags, options, asked)
   }
 }
 

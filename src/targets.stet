@@ -1,21 +1,15 @@
 // Decides which prices make good puzzles.
 part proofs/targets
 
-import cli
 import ./expression { Expression, Operation, is_true }
 import ./grade { Grade, step_count }
 import ./puzzle { Positive, Puzzle, Tags, is_solution, ways_and_grade_are_fixed }
 import ./rearrangement { is_rearrangement, rearranging_keeps_the_tags }
 import ./search { tags_in }
 
-pub data Wishes {
-  min_price: Positive = 10,   // the lowest price to ask for
-  max_price: Positive = 200,  // the highest price to ask for
-  max_ways: Positive = 3,     // the most solutions that a price may have
-  grade: Grade?,              // only this grade: 1 is +, 2 adds −, 3 adds × and 4 adds ÷
-} where min_price <= max_price, "--min-price is above --max-price"
-
-pub Wishes is cli.Cli { grade as "-g --grade N" }
+// A request, with its defaults filled in.
+pub data Wishes { min_price: Positive, max_price: Positive, max_ways: Positive, grade: Grade? }
+  where min_price <= max_price
 
 pub spec fn is_wished_for(puzzle: Puzzle, wishes: Wishes) -> Bool {
   wishes.min_price <= puzzle.price <= wishes.max_price

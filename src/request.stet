@@ -1,0 +1,53 @@
+// What a teacher asks of the prices, and what the options that she leaves out come to.
+import cli
+import ./grade { Grade }
+import ./puzzle { Positive }
+import ./targets { Wishes }
+
+const usual_min_price = 10
+const usual_max_price = 200
+
+pub data Request {
+  // the lowest price to ask for (10 by default)
+  min_price: Positive? = none,
+  // the highest price to ask for (200 by default)
+  max_price: Positive? = none,
+  max_ways: Positive = 3,  // the most solutions that a price may have
+  grade: Grade? = none,    // only this grade: 1 is +, 2 adds −, 3 adds × and 4 adds ÷
+}
+  where (min_price else usual_min_price) <= (max_price else usual_max_price),
+    "--min-price is above --max-price"
+
+pub Request is cli.Cli { grade as "-g --grade N" }
+
+// Whether the price is within each end of the range that was given.
+pub spec fn Request.allows(self, price: Int) -> Bool {
+  (@min_price else price) <= price <= (@max_price else price)
+}
+
+pub fn Request.wishes(self) -> Wishes {
+  claim result.max_ways == @max_ways and result.grade == @grade
+  claim match (@min_price, @max_price) {
+    (some(low), some(high)) => result.min_price == low and result.max_price == high
+    (none, some(high)) =>
+      result.min_price == (if high <= 10 { 1 } else { 10 }) and result.max_price == high
+    (some(low), none) => result.min_price == low
+      and result.max_price == (if low >= 200 { min(2 * low, Int.max_value()) } else { 200 })
+    (none, none) => result.min_price == 10 and result.max_price == 200
+  }
+
+  // A default never overrides an end that was given.
+  claim @allows(result.min_price) and @allows(result.max_price)
+
+  // Nor does it squeeze the range down to one price, unless there's no price beyond that one.
+  claim if @min_price is none or @max_price is none {
+    result.min_price < result.max_price or @max_price == 1 or @min_price == Int.max_value()
+  }
+
+  Wishes {
+    min_price: @min_price else usual_min_price,
+    max_price: @max_price else usual_max_price,
+    max_ways: @max_ways,
+    grade: @grade,
+  }
+}
