@@ -13,7 +13,13 @@ This deals four tags to each of five cards, spread over the grades. It saves a `
     ./asking-price cards 2 7 12 25 --count 3 --out week
     ./asking-price cards --deal 5 --grade 4 --max-ways 1 --out hard
 
-By default, a price is from 10 to 200 and has at most three solutions. `--min-price`, `--max-price` and `--max-ways` change that. If few hands fit, it tries every one before it gives up, which can take a minute or two with `--deal 5`.
+By default, a price is from 10 to 200 and has at most three solutions. `--min-price`, `--max-price` and `--max-ways` change that. If you give just one end of the range, the other's default gives way:
+- With only `--max-price`, at 10 or less, the lowest price is 1.
+- With only `--min-price`, at 200 or more, the highest price is twice that, or 2⁶³ − 1 if that's less.
+
+If you give both ends, they're taken as given, and refused if they cross.
+
+If few hands fit, it tries every one before it gives up, which can take a minute or two with `--deal 5`.
 
 ## See what some tags can make
 
@@ -55,6 +61,9 @@ The exit code is 1 if there's no such puzzle, 2 for a wrong argument, and 3 if t
 - No way is missed: any solution that a pupil can write is a rearrangement of one that's listed. A price that "can't be made" really can't.
 - No way is listed twice: no two that are listed are rearrangements of each other. Ways that use different numbers are never merged.
 - The operations of a price's grade are enough to make it, and those of a lower grade aren't.
+
+**The price range**
+- The defaults give way just as described above. Every price that `targets` lists or `cards` saves is within each end that was given.
 
 **Targets**
 - A list of targets has every price that fits the request, once, and no other. A price fits if it has the range, the number of ways and the grade that were asked for, and isn't on a tag or one step away. With just two tags, one step is allowed.

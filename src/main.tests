@@ -142,6 +142,15 @@ test "two ends are taken as given, and refused if they cross" with scenarios {
   })
 }
 
+test "the help says how each default gives way" with scenarios {
+  command = each("targets", "cards")
+  with_tool(() => {
+    help = run_command("{command} --help").stdout
+    expect help.contains("(10 by default, or 1 if --max-price is 10 or less)")
+    expect help.contains("(200 by default, or twice a --min-price of 200 or more)")
+  })
+}
+
 test "cards saves a card and a key for each price that it lists" with scenarios {
   expected = """
     price  grade  ways  tags  file

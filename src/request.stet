@@ -8,14 +8,16 @@ const usual_min_price = 10
 const usual_max_price = 200
 
 pub data Request {
-  // the lowest price to ask for (10 by default)
+  // the lowest price to ask for (10 by default, or 1 if --max-price is 10 or less)
   min_price: Positive? = none,
-  // the highest price to ask for (200 by default)
+
+  // the highest price to ask for (200 by default, or twice a --min-price of 200 or more).
+  // It's never above 2⁶³ − 1
   max_price: Positive? = none,
   max_ways: Positive = 3,  // the most solutions that a price may have
   grade: Grade? = none,    // only this grade: 1 is +, 2 adds −, 3 adds × and 4 adds ÷
 }
-  where (min_price else usual_min_price) <= (max_price else usual_max_price),
+  where not (min_price is some(low) and max_price is some(high) and low > high),
     "--min-price is above --max-price"
 
 pub Request is cli.Cli { grade as "-g --grade N" }
@@ -45,9 +47,21 @@ pub fn Request.wishes(self) -> Wishes {
   }
 
   Wishes {
-    min_price: @min_price else usual_min_price,
-    max_price: @max_price else usual_max_price,
+    min_price: @min_price else @default_min_price(),
+    max_price: @max_price else @default_max_price(),
     max_ways: @max_ways,
     grade: @grade,
+  }
+}
+
+fn Request.default_min_price(self) -> Positive {
+  if @max_price is some(high) and high <= usual_min_price { 1 } else { usual_min_price }
+}
+
+fn Request.default_max_price(self) -> Positive {
+  if @min_price is some(low) and low >= usual_max_price {
+    low.checked_mul(2) else Int.max_value()
+  } else {
+    usual_max_price
   }
 }
