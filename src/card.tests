@@ -29,6 +29,12 @@ test "a card says how many ways there are" {
   expect shown(draw(solved([2, 3, 4, 7], price))).has(words)
 }
 
+test "a card with just one way says that rearranging it doesn't count" {
+  words = shown(draw(solved([3, 8, 20, 25], 70)))
+  expect words.has("There is just one way.")
+  expect words.has("Rearranging a sum or a product doesn't make a new way.")
+}
+
 test "every card of a hand has its own words, and no others" {
   hands: List<Tags> = [[7], [4, 4], [2, 3, 7], [2, 3, 4, 7], [1, 1, 2, 2, 3]]
   tags = hands[each(0..5)]
