@@ -11,6 +11,7 @@ test "a card shows the price, the tags and a hint, and nothing of the answer" {
     "It can be done with + −",
     "Can you find both ways?",
     "Use + − × ÷, and each tag at most once. Every step must make a whole number above zero.",
+    "Rearranging a sum or a product doesn't make a new way.",
   ]
 }
 
@@ -49,7 +50,7 @@ test "every card of a hand has its own words, and no others" {
     drawn = draw(asked)
     expect drawn.contains("<title>Make {asked.price}</title>")
     expect shown(drawn).join(" | ")
-      == "Make the asking price | {asked.price} | {tags.map(tag => "{tag}").join(" | ")} | It can be done with {signs} | {ways} | {rules}"
+      == "Make the asking price | {asked.price} | {tags.map(tag => "{tag}").join(" | ")} | It can be done with {signs} | {ways} | {rules} | Rearranging a sum or a product doesn't make a new way."
   }
 }
 
