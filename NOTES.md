@@ -1,7 +1,7 @@
 # Notes
 
 ## Open questions
-- **Should a card say that rearrangements don't count?** Only the key does. A card says "There is just one way", and a pupil who writes both `4 × 15 + 12 ÷ 6` and `12 ÷ 6 + 15 × 4` may think it's wrong.
+None.
 
 ## Rules that must always hold
 1. Every answer on a key really makes the price, and uses each tag at most once.

@@ -23,7 +23,8 @@ fn draw_question(tags: [Int], price: Int, grade: Grade, way_count: Int) -> Text 
     {drawing.stars(grade, 105, 520)}
     <text x="174" y="527" font-size="19" text-anchor="start">{hint(grade)}</text>
     <text x="795" y="527" font-size="19" font-weight="bold" text-anchor="end">{challenge(way_count)}</text>
-    <text x="{center}" y="566" font-size="16" fill="#666">{rules}</text>
+    <text x="{center}" y="556" font-size="16" fill="#666">{rules}</text>
+    <text x="{center}" y="577" font-size="16" fill="#666">Rearranging a sum or a product doesn't make a new way.</text>
     """)
 }
 
