@@ -17,3 +17,14 @@ test "a key is the size of a card, and grows rather than leave a way out" {
   captions = shown(draw(crowded)).filter(words => words.ends_with(" = 6"))
   expect captions == crowded.solutions.map(way => "{way.text()} = 6")
 }
+
+// How far down each row of panels starts, at four units to the millimeter.
+fn drawn_tops(svg: Str) -> List<Int> {
+  svg.lines()
+    .filter_map(line => (try line.strip_prefix(`<g transform="translate(24 `)).cut(')').0.to_int())
+}
+
+test "a row that would cross the end of a sheet starts the next one" {
+  // The rows are 412 tall, and the first sheet ends at 1,188.
+  expect drawn_tops(draw(solved([2, 3, 4, 6], 24))) == [110, 522, 1212, 1624, 2400]
+}
