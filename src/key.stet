@@ -39,11 +39,12 @@ pub fn draw(puzzle: Puzzle) -> Text {
   )
   tree_room = (F64(tallest) * zoom).round().to_int() else panic("the zoom is finite")
   panel_height = max(above_tree + tree_room + below_tree, one_row / rows)
+  tops = row_tops(rows, panel_height)
 
   var panels = List<Html>()
   for at, drawn in trees {
     left = margin + at % columns * panel_width
-    top = header_height + at / columns * panel_height
+    top = tops[at / columns]
     panels.push("""
       <g transform="translate({left} {top})">
       {panel(puzzle, at, drawn, panel_width, panel_height, zoom)}
@@ -54,6 +55,22 @@ pub fn draw(puzzle: Puzzle) -> Text {
 
   height = max(header_height + rows * panel_height + margin, half_sheet_height)
   drawing.page("Key for {puzzle.price}", height, "{header(puzzle, color)}{panels}")
+}
+
+// Which sheet of A4 this far down is printed on, counting from 0.
+spec fn sheet_at(y: Int) -> Int { y / (297 * 4) }
+
+fn row_tops(rows: Size, row_height: Int) -> List<Int> {
+  require 1 <= row_height <= half_sheet_height
+
+  // Every row has room of its own below the header, and is whole on one sheet.
+  claim result.size == rows
+  claim every at in 1..rows { result[at - 1] + row_height <= result[at] }
+  claim every top in result {
+    top >= header_height and sheet_at(top) == sheet_at(top + row_height - 1)
+  }
+
+  List.filled_by(rows, at => header_height + at * row_height)
 }
 
 fn header(puzzle: Puzzle, color: Str) -> Html {

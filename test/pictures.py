@@ -2,6 +2,7 @@
 """Reads the built program's cards and keys as a teacher would: by following the lines on the page."""
 import ast
 import glob
+import math
 import os
 import re
 import subprocess
@@ -15,6 +16,7 @@ SVG = "{http://www.w3.org/2000/svg}"
 OPERATIONS = {"+": add, "−": sub, "×": mul, "÷": Fraction}
 GRADES = {"+": 1, "−": 2, "×": 3, "÷": 4}
 SIGNS = {ast.Add: "+", ast.Sub: "−", ast.Mult: "×", ast.Div: "÷"}
+SHEET = 297 * 4
 STEP = re.compile(r"M(\d+) (\d+)V(\d+)H(\d+)V(\d+)M(\d+) \d+V(\d+)")
 
 
@@ -140,6 +142,13 @@ def box(element):
     return box_around([(right + scale * x, down + scale * y) for x, y in corners(element)])
 
 
+def check_sheets(panels, page):
+    for panel in panels:
+        assert panel.top // SHEET == panel.bottom // SHEET, f"a sheet ends inside {panel}"
+    used = {panel.top // SHEET for panel in panels}
+    assert len(used) == math.ceil(page.bottom / SHEET), "a sheet has no way on it"
+
+
 def check_key_layout(key):
     page = Box(*numbers(key.get("viewBox")))
     assert numbers(key.get("width") + " " + key.get("height")) == [210, page.bottom / 4]
@@ -147,6 +156,7 @@ def check_key_layout(key):
     on_page = [box(part) for part in key.findall(SVG + "text") + panels]
     assert all(is_inside(part, page) for part in on_page), "something is off the page"
     check_apart(on_page)
+    check_sheets([box(panel) for panel in panels], page)
     for panel in panels:
         frame, *contents = map(box, panel)
         assert all(is_inside(part, frame) for part in contents), "something is outside its panel"
