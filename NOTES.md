@@ -26,4 +26,4 @@ None.
 - In a pack, the grades take turns, and the others fill in for one that runs out. When dealing, a grade has only run out once every hand has been tried, so the seed never decides whether a pack can be made.
 - If `cards` can't find as many as were asked for, it saves none. If saving fails partway, the earlier files stay.
 - Files are named for their grade, price and tags, so a later run into the same folder never replaces a different puzzle.
-- A key shows every solution, and grows taller when they don't fit in one row.
+- A key shows every solution, and grows taller when they don't fit in one row. A row that moves to the next sheet starts 6 mm down it. The bottom margin is cut short where it would start a blank sheet.

@@ -8,7 +8,7 @@ Build it with `stet build -o asking-price`.
 
     ./asking-price cards --out week
 
-This deals four tags to each of five cards, spread over the grades. It saves a `.card.svg` and a `.key.svg` for each, which a browser prints at half a sheet of A4. It also prints a seed, and `--seed` makes the same cards again. You can give the tags, or ask for other puzzles:
+This deals four tags to each of five cards, spread over the grades. It saves a `.card.svg` and a `.key.svg` for each. It also prints a seed, and `--seed` makes the same cards again. You can give the tags, or ask for other puzzles:
 
     ./asking-price cards 2 7 12 25 --count 3 --out week
     ./asking-price cards --deal 5 --grade 4 --max-ways 1 --out hard
@@ -40,6 +40,10 @@ If few hands fit, it tries every one before it gives up, which can take a minute
 Add `--out FOLDER` to save its card and key.
 
 Every command refuses tags if any step with them would pass 2⁶³ − 1, even a step that has nothing to do with the price. Five tags up to 6,200 always fit.
+
+## Print them
+
+Print from a browser on A4, at full size (100%) with no margins. A card takes half a sheet, and so does a key with one row of trees. A longer key is still one picture, but a row that would cross the end of a sheet starts the next one.
 
 ## Grades
 
@@ -73,6 +77,9 @@ The exit code is 1 if there's no such puzzle, 2 for a wrong argument, and 3 if t
 - With given tags, every card has those tags, and a pack is only short if it already has every price that fits. No grade is two cards behind another, unless it has no price left.
 - With dealt tags, each card has the right number of tags from the deck, with no repeats. A pack is only short if it already has every puzzle that fits, from any hand. No grade is two cards behind another, unless no hand has a price left for it.
 
+**Keys**
+- The places that are worked out for a key's rows don't overlap, and each is whole on one sheet of A4. That the ways are drawn in those places is only tested.
+
 **Saving**
 - A card is saved only after the same puzzle's key has been saved in the same folder. Each file holds that puzzle's own card or key, and the two names differ only in their endings.
 - `cards` saves nothing unless it found the whole pack, and saves only puzzles from that pack.
@@ -89,5 +96,5 @@ The exit code is 1 if there's no such puzzle, 2 for a wrong argument, and 3 if t
 - That ways, targets and packs go from easy to hard, and that each way is shown in the arrangement that reads best.
 - The options, the exit codes and the printed text, and that a written way reads back as the same steps.
 - A card's stars and all of its words, at every grade and for different numbers of ways, so that it gives no answer away. For sample puzzles, a script checks that the sign, tags, stars and words stay on the card and clear of each other.
-- Keys, for sample puzzles with from one way to hundreds. A script follows each tree's lines, redoes its arithmetic, and compares it with the way written under it and with the panel's stars. It checks that trees stay inside their panels, and panels on the page. Widths of text are estimated, since the viewer chooses the font.
+- Keys, for sample puzzles with from one way to hundreds. A script follows each tree's lines, redoes its arithmetic, and compares it with the way written under it and with the panel's stars. It checks that trees stay inside their panels, that each panel is whole on one sheet, and that no sheet is blank. Widths of text are estimated, since the viewer chooses the font.
 - That a crash, a failing disk or a power cut leaves no card without its whole key. These are simulated.

@@ -6,6 +6,7 @@ import ./puzzle { Puzzle }
 import ./report
 import ./tree
 
+const sheet_height = 2 * half_sheet_height
 const margin = 24
 const header_height = 110
 const max_columns = 3
@@ -53,7 +54,9 @@ pub fn draw(puzzle: Puzzle) -> Text {
       """)
   }
 
-  height = max(header_height + rows * panel_height + margin, half_sheet_height)
+  // The bottom margin stops at the end of a sheet, or it would print a blank one.
+  bottom = tops[rows - 1] + panel_height
+  height = max(min(bottom + margin, bottom.round_up(sheet_height)), half_sheet_height)
   drawing.page("Key for {puzzle.price}", height, "{header(puzzle, color)}{panels}")
 }
 
@@ -70,7 +73,15 @@ fn row_tops(rows: Size, row_height: Int) -> List<Int> {
     top >= header_height and sheet_at(top) == sheet_at(top + row_height - 1)
   }
 
-  List.filled_by(rows, at => header_height + at * row_height)
+  var tops = List<Int>(), top = header_height
+  for _ in 0..rows {
+    room = sheet_height - top % sheet_height
+    if room < row_height { top += room + margin }
+    tops.push(top)
+    top += row_height
+  }
+
+  tops
 }
 
 fn header(puzzle: Puzzle, color: Str) -> Html {

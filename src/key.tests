@@ -28,3 +28,14 @@ test "a row that would cross the end of a sheet starts the next one" {
   // The rows are 412 tall, and the first sheet ends at 1,188.
   expect drawn_tops(draw(solved([2, 3, 4, 6], 24))) == [110, 522, 1212, 1624, 2400]
 }
+
+test "a key that fits on one sheet has no gaps" {
+  drawn = draw(solved([2, 3, 4, 7], 16))
+  expect drawn_tops(drawn) == [110, 522] and drawn.contains(`viewBox="0 0 840 958"`)
+}
+
+test "the bottom margin doesn't start a sheet of its own" {
+  // The last row ends at 1,178.
+  drawn = draw(solved([1, 3, 5], 2))
+  expect drawn_tops(drawn) == [110, 466, 822] and drawn.contains(`viewBox="0 0 840 1188"`)
+}

@@ -228,6 +228,8 @@ for price in 15, 9, 36, 4:  # One of each grade
     check_puzzle([3, 12], price)
 check_puzzle([3, 8, 20, 25], 70)
 check_puzzle([2, 3, 7, 8, 25], 113)
+check_puzzle([1, 3, 5], 2)  # Just fills a sheet
+check_puzzle([2, 3, 4, 6], 24)  # Three sheets
 check_puzzle([1, 2, 3, 4, 6], 6)  # Hundreds of ways
 check_puzzle([6201, 6203, 6205, 6207, 6209], 6201 * 6203 * 6205 * 6207 * 6209)  # Nearly 2^63
 
