@@ -23,3 +23,7 @@ status=0
 test "$status" -eq 1
 grep -q 'found 1 of 2 cards' out
 test ! -e rare
+
+# An ordinary request for an older class, though no hand has a card for it at grade 1 or 2.
+timeout 10 "$PROGRAM" cards --deal 5 --min-price 100 --seed 1 --out older > out
+test "$(ls older/*.card.svg | wc -l)" -eq 5
