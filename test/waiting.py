@@ -1,0 +1,41 @@
+#!/usr/bin/env python3
+"""Times the built program's deals: an ordinary one is quick, and a slow one soon says so."""
+import os
+import select
+import subprocess
+
+NOTICE = "asking-price: few hands fit, so this may take a minute or two\n"
+
+
+def command(options):
+    return [os.environ["PROGRAM"], "cards", *options.split(), "--seed", "1", "--out", "week"]
+
+
+def deal(options, seconds):
+    return subprocess.run(command(options), capture_output=True, encoding="utf-8", timeout=seconds)
+
+
+def check_says_it_is_slow(options):
+    with subprocess.Popen(command(options), stderr=subprocess.PIPE, encoding="utf-8") as process:
+        has_spoken, _, _ = select.select([process.stderr], [], [], 5)
+        said = process.stderr.readline() if has_spoken else ""
+        process.kill()
+    assert said == NOTICE, f"{options} said {said!r} in its first 5 seconds"
+
+
+# As the lowest price rises, grades 1 and 2 go from common to rare, and then run out.
+for size in 3, 4, 5:
+    for low in 10, 40, 60, 70, 80, 83, 84, 100, 200, 500:
+        assert deal(f"--deal {size} --min-price {low}", 10).returncode == 0
+
+for options in "", "--deal 2", "--deal 3", "--deal 5 --min-price 100":
+    assert deal(options, 10).stderr == "", options
+
+for options in "--grade 1 --max-ways 1", "--max-price 9", "--count 2000":
+    check_says_it_is_slow(f"--deal 5 {options}")
+
+# This prime is out of reach, but it takes solving all 2,002 hands to find that out.
+refused = deal("--deal 5 --min-price 900001 --max-price 900001", 300)
+*notices, refusal = refused.stderr.splitlines(keepends=True)
+assert notices == [NOTICE] and "found 0 of 5 cards" in refusal
+assert (refused.returncode, refused.stdout) == (1, "")
