@@ -1,7 +1,11 @@
 // Deals puzzles that each have their own hand of tags from the deck.
+part proofs/dealing
+
 import random { Rng }
-import ./grade { Grade, all_grades }
+import ./expression { Expression, is_legal }
+import ./grade { Grade, all_grades, needs_only }
 import ./puzzle { Positive, Puzzle, max_tags }
+import ./search { is_drawn_from, tags_in }
 import ./targets { Wishes, is_target, targets }
 
 pub type HandSize = Int where 2 <= it <= max_tags, "has to be from 2 to 5"
@@ -103,9 +107,11 @@ pub fn Dealer.deal(edit self, grade: Grade, edit rng: Rng) -> Puzzle? {
 
   rng.shuffle(edit @hands)
   for at, hand in @hands {
-    invariant every earlier in @hands[..at] { @spent.has((earlier, grade)) }
+    invariant every earlier in @hands[..at] {
+      @spent.has((earlier, grade)) or falls_short(earlier, grade, @wishes.min_price)
+    }
 
-    if @spent.has((hand, grade)) { continue }
+    if @spent.has((hand, grade)) or falls_short(hand, grade, @wishes.min_price) { continue }
     found = targets(hand.map(tag => Positive(tag)), @wishes)
     unused = found.filter(each => not @dealt.has((each.tags, each.price)))
 
@@ -128,4 +134,15 @@ pub fn Dealer.deal(edit self, grade: Grade, edit rng: Rng) -> Puzzle? {
   }
 
   none
+}
+
+// With only + and −, a hand can't make more than its total. This is far quicker than solving it.
+fn falls_short(hand: [Int], grade: Grade, min_price: Int) -> Bool {
+  claim every possible: Puzzle {
+    if result and possible.tags == hand and possible.grade() == grade { possible.price < min_price }
+  } by {
+    low_grades_stay_within_total(possible)
+  }
+
+  grade <= 2 and hand.sum() < min_price
 }

@@ -17,3 +17,15 @@ test "each puzzle is dealt from all the hands, and not just the last one that wo
   // Twenty draws from 1,001 hands seldom have a repeat.
   expect hands.size >= 18
 }
+
+test "hands that fall short are passed over without losing a card" {
+  set_time_limit(120s)
+  wishes = Wishes { ..usual, min_price: each(40, 43, 60, 61), max_price: 62 }
+  grade = each(all_grades)
+  var rng = random.new(1), dealer = Dealer(3, wishes)
+  while dealer.deal(grade, edit rng) is not none {}
+
+  solved = all_hands(3).flat_map(hand => targets(hand.map(tag => Positive(tag)), dealer.wishes))
+  expect dealer.dealt
+    == Set.of(solved.filter(each => each.grade() == grade).map(each => (each.tags, each.price)))
+}

@@ -17,7 +17,7 @@ test "$(ls year/*.key.svg | wc -l)" -eq 180
 "$PROGRAM" cards --count 12 --deal 5 --seed 1 --out five > out
 for grade in 1 2 3 4; do test "$(ls five/grade$grade-*.card.svg | wc -l)" -eq 3; done
 
-# This has to try all 2,002 hands of five, since only the highest one adds up to 83.
+# Of the 2,002 hands of five, only the highest adds up to 83.
 status=0
 "$PROGRAM" cards --count 2 --deal 5 --grade 1 --min-price 83 --max-price 83 --out rare 2> out || status=$?
 test "$status" -eq 1
