@@ -23,7 +23,8 @@ None.
 - Each solution is shown in the arrangement with the fewest brackets, and then the smallest results along the way.
 - `targets` and `cards` leave out a price that's on a tag or one step away. With just two tags, one step is allowed. `solve` takes any price.
 - Tags are dealt from 2 to 12, 15, 20 and 25, with no repeats on a card.
-- In a pack, the grades take turns, and the others fill in for one that runs out. When dealing, a grade has only run out once every hand has been tried, so the seed never decides whether a pack can be made.
+- In a pack, the grades take turns, and the others fill in for one that runs out. When dealing, a grade has only run out once every hand has been ruled out, so the seed never decides whether a pack can be made.
+- The "few hands fit" notice goes by the clock, so a deal that's only slow because of a large `--count` prints it too.
 - If `cards` can't find as many as were asked for, it saves none. If saving fails partway, the earlier files stay.
 - Files are named for their grade, price and tags, so a later run into the same folder never replaces a different puzzle.
 - A key shows every solution, and grows taller when they don't fit in one row. A row that moves to the next sheet starts 6 mm down it. The bottom margin is cut short where it would start a blank sheet.

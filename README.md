@@ -19,7 +19,7 @@ By default, a price is from 10 to 200 and has at most three solutions. `--min-pr
 
 If you give both ends, they're taken as given, and refused if they cross.
 
-If few hands fit, it tries every one before it gives up, which can take a minute or two with `--deal 5`.
+If few hands fit, it rules out every one before it gives up, which can take a minute or two with `--deal 5`. A deal that's still going after two seconds says so, once, on standard error.
 
 ## See what some tags can make
 
@@ -93,6 +93,7 @@ The exit code is 1 if there's no such puzzle, 2 for a wrong argument, and 3 if t
 ## What's only tested
 
 - Which numbers are in the deck, that hands vary from card to card, and that a seed repeats a pack.
+- That ordinary deals take at most ten seconds, that slow ones say so within five, and that quick ones are silent.
 - That ways, targets and packs go from easy to hard, and that each way is shown in the arrangement that reads best.
 - The options, the exit codes and the printed text, and that a written way reads back as the same steps.
 - A card's stars and all of its words, at every grade and for different numbers of ways, so that it gives no answer away. For sample puzzles, a script checks that the sign, tags, stars and words stay on the card and clear of each other.

@@ -90,8 +90,9 @@ pub spec fn Dealer.has_run_out(self, grade: Int) -> Bool {
   }
 }
 
-// Returns a puzzle that hasn't been dealt yet, or none if no hand has one at this grade.
-pub fn Dealer.deal(edit self, grade: Grade, edit rng: Rng) -> Puzzle? {
+// Returns a puzzle that hasn't been dealt yet, or none if no hand has one at this grade. Solving
+// hands is what takes the time, so it calls `before_solving` for each.
+pub fn Dealer.deal(edit self, grade: Grade, edit rng: Rng, before_solving: fn()) -> Puzzle? {
   claim @size == old @size and @wishes == old @wishes
   claim if succeeds and result is some(chosen) {
     is_hand(chosen.tags, @size) and is_target(chosen, @wishes) and chosen.grade() == grade
@@ -112,18 +113,8 @@ pub fn Dealer.deal(edit self, grade: Grade, edit rng: Rng) -> Puzzle? {
     }
 
     if @spent.has((hand, grade)) or falls_short(hand, grade, @wishes.min_price) { continue }
-    found = targets(hand.map(tag => Positive(tag)), @wishes)
-    unused = found.filter(each => not @dealt.has((each.tags, each.price)))
-
-    // A price has one grade, so a grade that `unused` lacks really has nothing left in this hand.
-    prove every possible: Puzzle {
-      every each in found {
-        if possible.tags == hand and possible.price == each.price {
-          possible.grade() == each.grade()
-        }
-      }
-    }
-
+    before_solving()
+    unused = @unused_in(hand)
     for other in all_grades {
       if unused.all(each => each.grade() != other) { _ = @spent.add((copy hand, other)) }
     }
@@ -134,6 +125,35 @@ pub fn Dealer.deal(edit self, grade: Grade, edit rng: Rng) -> Puzzle? {
   }
 
   none
+}
+
+// Returns the hand's targets that haven't been dealt.
+fn Dealer.unused_in(self, hand: [Int]) -> List<Puzzle> {
+  claim if succeeds {
+    every each in result {
+      each.tags == hand and is_target(each, @wishes) and not @dealt.has((each.tags, each.price))
+    }
+  }
+
+  // A price has one grade, so a grade that the result lacks really has nothing left in this hand.
+  claim if succeeds {
+    every possible: Puzzle {
+      if possible.tags == hand
+          and is_target(possible, @wishes)
+          and not @dealt.has((possible.tags, possible.price)) {
+        any each in result { each.grade() == possible.grade() }
+      }
+    }
+  }
+
+  found = targets(hand.map(tag => Positive(tag)), @wishes)
+  prove every possible: Puzzle {
+    every each in found {
+      if possible.tags == hand and possible.price == each.price { possible.grade() == each.grade() }
+    }
+  }
+
+  found.filter(each => not @dealt.has((each.tags, each.price)))
 }
 
 // With only + and −, a hand can't make more than its total. This is far quicker than solving it.

@@ -10,7 +10,7 @@ test "each puzzle is dealt from all the hands, and not just the last one that wo
   var rng = random.new(each(0..3)), dealer = Dealer(4, usual)
   var hands = Set<List<Int>>()
   for _ in 0..20 {
-    dealt = dealer.deal(3, edit rng) else panic("there are thousands")
+    dealt = dealer.deal(3, edit rng, () => {}) else panic("there are thousands")
     _ = hands.add(dealt.tags)
   }
 
@@ -23,7 +23,7 @@ test "hands that fall short are passed over without losing a card" {
   wishes = Wishes { ..usual, min_price: each(40, 43, 60, 61), max_price: 62 }
   grade = each(all_grades)
   var rng = random.new(1), dealer = Dealer(3, wishes)
-  while dealer.deal(grade, edit rng) is not none {}
+  while dealer.deal(grade, edit rng, () => {}) is not none {}
 
   solved = all_hands(3).flat_map(hand => targets(hand.map(tag => Positive(tag)), dealer.wishes))
   expect dealer.dealt

@@ -5,6 +5,7 @@ import random
 import system
 import ./dealing { HandSize, is_hand }
 import ./expression { TooLarge }
+import ./notice { Notice }
 import ./pack { are_different }
 import ./puzzle { Positive, Puzzle, Tags, max_tags }
 import ./report
@@ -84,7 +85,9 @@ fn choose_pack(tags: TagsOrNone, options: Cards, wishes: Wishes, seed: Int) -> L
 
   var rng = random.new(seed)
   if tags.is_empty() {
-    return pack.from_deals(options.deal else 4, wishes, options.count, edit rng)
+    size = options.deal else 4
+    var slow = Notice()
+    return pack.from_deals(size, wishes, options.count, edit rng, () => slow.print_if_due())
   }
 
   if options.deal is not none {

@@ -88,7 +88,13 @@ fn draw_puzzle(edit pool: List<Puzzle>, grade: Grade) -> Puzzle? {
 }
 
 // Each card is dealt its own tags. Returns fewer than `count` only if no hand has any more.
-pub fn from_deals(size: HandSize, wishes: Wishes, count: Int, edit rng: Rng) -> List<Puzzle> {
+pub fn from_deals(
+  size: HandSize,
+  wishes: Wishes,
+  count: Int,
+  edit rng: Rng,
+  before_solving: fn(),
+) -> List<Puzzle> {
   claim if succeeds {
     every card in result { is_hand(card.tags, size) and is_target(card, wishes) }
   }
@@ -130,7 +136,7 @@ pub fn from_deals(size: HandSize, wishes: Wishes, count: Int, edit rng: Rng) -> 
       }
     }
 
-    turns.end_turn(dealer.deal(grade, edit rng))
+    turns.end_turn(dealer.deal(grade, edit rng, before_solving))
   }
 
   easiest_first(turns.pack)

@@ -10,7 +10,7 @@ fn are_different(pack: [Puzzle]) -> Bool {
 
 test "a pack has each grade equally often, from easy to hard" {
   var rng = random.new(each(0..5))
-  expect grades(from_deals(each(3, 4), usual, 8, edit rng)) == [1, 1, 2, 2, 3, 3, 4, 4]
+  expect grades(from_deals(each(3, 4), usual, 8, edit rng, () => {})) == [1, 1, 2, 2, 3, 3, 4, 4]
   expect grades(from_tags([2, 7, 12, 25], usual, 4, edit rng)) == [1, 2, 3, 4]
 }
 
@@ -20,7 +20,7 @@ test "other grades fill in for one that runs out" {
 
   // With two tags, only a product, 15 + 25 or 20 + 25 reaches 40.
   high = Wishes { ..usual, min_price: 40 }
-  expect grades(from_deals(2, high, 7, edit rng)) == [1, 1, 3, 3, 3, 3, 3]
+  expect grades(from_deals(2, high, 7, edit rng, () => {})) == [1, 1, 3, 3, 3, 3, 3]
 }
 
 test "a pack that's asked for too much has every target once" {
@@ -28,7 +28,7 @@ test "a pack that's asked for too much has every target once" {
   expect from_tags([2, 7, 12, 25], usual, 1000, edit rng) == targets([2, 7, 12, 25], usual)
 
   // Two tags from the deck only add up to 10 as 2 + 8, 3 + 7 or 4 + 6.
-  tens = from_deals(2, Wishes { ..usual, max_price: 10, grade: 1 }, 1000, edit rng)
+  tens = from_deals(2, Wishes { ..usual, max_price: 10, grade: 1 }, 1000, edit rng, () => {})
   expect tens.map(each => each.tags).sorted() == [[2, 8], [3, 7], [4, 6]]
 }
 
@@ -36,14 +36,15 @@ test "a pack that's asked for too much has every target once" {
 test "a card that only one hand can make is found, whatever the seed" {
   set_time_limit(120s)
   var rng = random.new(each(0..4))
-  expect from_deals(4, Wishes { ..usual, min_price: 72, grade: 1 }, 1, edit rng)
+  expect from_deals(4, Wishes { ..usual, min_price: 72, grade: 1 }, 1, edit rng, () => {})
     == [solved([12, 15, 20, 25], 72)]
 }
 
 test "a grade that only one hand can make still has its turn" {
   set_time_limit(120s)
   var rng = random.new(each(0..4))
-  expect grades(from_deals(4, Wishes { ..usual, min_price: 72 }, 3, edit rng)) == [1, 3, 4]
+  expect grades(from_deals(4, Wishes { ..usual, min_price: 72 }, 3, edit rng, () => {}))
+    == [1, 3, 4]
 }
 
 type Few = Int where 1 <= it <= 6
@@ -58,7 +59,13 @@ test "every card is different, and fits the wishes" (
 ) {
   set_time_limit(120s)
   var rng = random.new(seed)
-  pack = from_deals(size, Wishes { min_price: 4, max_price: 60, max_ways, grade }, count, edit rng)
+  pack = from_deals(
+    size,
+    Wishes { min_price: 4, max_price: 60, max_ways, grade },
+    count,
+    edit rng,
+    () => {},
+  )
   expect pack.size == count and are_different(pack)
   for card in pack {
     expect card == solved(card.tags.map(tag => Positive(tag)), card.price)
