@@ -76,6 +76,7 @@ The exit code is 1 if there's no such puzzle, 2 for a wrong argument, and 3 if t
 - Every card's price fits the request. No two cards are the same puzzle, and there are never more than were asked for.
 - With given tags, every card has those tags, and a pack is only short if it already has every price that fits. No grade is two cards behind another, unless it has no price left.
 - With dealt tags, each card has the right number of tags from the deck, with no repeats. A pack is only short if it already has every puzzle that fits, from any hand. No grade is two cards behind another, unless no hand has a price left for it.
+- All of that is for the request as it was read from the command line, and `cards` only says that it found too few if the pack really is short.
 
 **Keys**
 - The places that are worked out for a key's rows don't overlap, and each is whole on one sheet of A4. That the ways are drawn in those places is only tested.

@@ -6,12 +6,12 @@ import system
 import ./dealing { HandSize, is_hand }
 import ./expression { TooLarge }
 import ./notice { Notice }
-import ./pack { are_different }
+import ./pack { are_different, is_in, keeps_up }
 import ./puzzle { Positive, Puzzle, Tags, max_tags }
 import ./report
 import ./request { Request }
 import ./saving
-import ./targets { Wishes, is_target }
+import ./targets { Wishes, has_every_target, is_target }
 
 // No command saves a card before that puzzle's key is in the same folder, or writes any other file.
 claim before saving.save_card(folder, asked) { saving.save_key(folder, asked) returned _ }
@@ -62,23 +62,35 @@ fn list_targets(tags: Tags, asked: Request) {
     every each in listed { asked.allows(each.price) }
   }
 
+  claim before report.targets(listed) { has_every_target(listed, tags.sorted(), asked.wishes()) }
+
   found = targets.targets(tags.sorted(), asked.wishes())
   if found.is_empty() { fail NoPuzzle { message: "no price fits. {widening_hint}" } }
   print(report.targets(found))
 }
 
-fn choose_pack(tags: TagsOrNone, options: Cards, wishes: Wishes, seed: Int) -> List<Puzzle> {
-  claim if succeeds {
-    result.size <= options.count and every card in result { is_target(card, wishes) }
+// Whether the pack that was asked for could have this card.
+spec fn fits(card: Puzzle, tags: TagsOrNone, options: Cards, wishes: Wishes) -> Bool {
+  has_right_tags = if tags.is_empty() {
+    is_hand(card.tags, options.deal else 4)
+  } else {
+    card.tags == tags.sorted()
   }
 
-  claim if succeeds { are_different(result) }
+  has_right_tags and is_target(card, wishes)
+}
+
+fn choose_pack(tags: TagsOrNone, options: Cards, wishes: Wishes, seed: Int) -> List<Puzzle> {
+  claim if succeeds { are_different(result) and result.size <= options.count }
   claim if succeeds {
-    every card in result {
-      if tags.is_empty() {
-        is_hand(card.tags, options.deal else 4)
-      } else {
-        card.tags == tags.sorted()
+    every card in result { fits(card, tags, options, wishes) }
+  }
+
+  // A pack is only short, and a grade only falls behind, when no card that fits is left for it.
+  claim if succeeds {
+    every possible: Puzzle {
+      if fits(possible, tags, options, wishes) and not is_in(possible, result) {
+        result.size == options.count and keeps_up(possible.grade(), result)
       }
     }
   }
@@ -99,6 +111,15 @@ fn choose_pack(tags: TagsOrNone, options: Cards, wishes: Wishes, seed: Int) -> L
 
 fn make_cards(tags: TagsOrNone, options: Cards, asked: Request) {
   claim before saving.save(_, card) { asked.allows(card.price) }
+
+  // The pack is chosen for the teacher's own request, and is only called short if it is.
+  claim before choose_pack(given_tags, given_options, wishes, _) {
+    given_tags == tags and identical(given_options, options) and wishes == asked.wishes()
+  }
+
+  claim if fails NoPuzzle(_) {
+    any choose_pack(_, _, _, _) returned chosen { chosen.size < options.count }
+  }
 
   // Nothing is saved unless the whole pack was found.
   claim before saving.save(_, card) {

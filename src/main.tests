@@ -210,6 +210,24 @@ test "cards saves nothing if it can't make them all" with scenarios {
   })
 }
 
+test "cards uses prices with as many ways as the request allows" with scenarios {
+  expected = """
+    price  grade  ways  tags   file
+       12      1     1  2 3 7  grade1-12-from-2-3-7.card.svg
+        8      2     2  2 3 7  grade2-8-from-2-3-7.card.svg
+       11      3     1  2 3 7  grade3-11-from-2-3-7.card.svg
+       13      3     1  2 3 7  grade3-13-from-2-3-7.card.svg
+    seed 1
+
+    """
+  with_tool(() => {
+    expect run_command("cards 2 3 7 --min-price 8 --max-price 13 -n 4 --seed 1 -o week")
+      == CommandResult { stdout: expected }
+    expect run_command("cards -g 2 --min-price 55 --max-price 55 --max-ways 4 -n 3 -o week")
+      == refusal(1, "found 2 of 3 cards, so nothing was saved. {widening_hint}, or a lower --count")
+  })
+}
+
 test "two runs can save into one folder at once" with scenarios {
   with_tool(() => check_concurrent("cards 12 3 -n 2 --seed 7 -o week", "solve 3 12 -p 15 -o week"))
 }

@@ -9,14 +9,14 @@ pub spec fn are_different(cards: [Puzzle]) -> Bool {
   cards.all_distinct(card => (card.tags, card.price))
 }
 
-spec fn is_in(possible: Puzzle, cards: [Puzzle]) -> Bool {
+pub spec fn is_in(possible: Puzzle, cards: [Puzzle]) -> Bool {
   any card in cards { card.tags == possible.tags and card.price == possible.price }
 }
 
 spec fn count_at(grade: Int, cards: [Puzzle]) -> Int { cards.count(card => card.grade() == grade) }
 
 // Whether no other grade has two more cards than this one.
-spec fn keeps_up(grade: Int, cards: [Puzzle]) -> Bool {
+pub spec fn keeps_up(grade: Int, cards: [Puzzle]) -> Bool {
   every other in 1..=4 { count_at(other, cards) <= count_at(grade, cards) + 1 }
 }
 
