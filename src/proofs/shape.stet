@@ -123,9 +123,11 @@ proof fn joined_pieces_agree(a: [[u8]], b: [[u8]]) {
 
   (a_front, a_last) = (a[..a.size - 1], a[a.size - 1])
   (b_front, b_last) = (b[..b.size - 1], b[b.size - 1])
+
+  // One piece can't pass for several.
   if a.size == 1 { piece_has_no_last_word(a_last, b_front.join(" "), b_last) }
 
-  // One piece can't pass for several, on either side.
+  // The same goes for the other side.
   if b.size == 1 { piece_has_no_last_word(b_last, a_front.join(" "), a_last) }
   if a.size > 1 and b.size > 1 {
     last_pieces_agree(a_front.join(" "), a_last, b_front.join(" "), b_last)
