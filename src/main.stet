@@ -154,6 +154,19 @@ fn report_error(exit_code: u8, message: Str) -> u8 {
 }
 
 fn main() -> u8 {
+  // Prices are chosen for the request just as it was read.
+  claim before list_targets(tags, asked) {
+    any cli.read<Command>(_, _, _, _, _) returned given {
+      identical(given, Command.targets(tags, asked))
+    }
+  }
+
+  claim before make_cards(tags, options, asked) {
+    any cli.read<Command>(_, _, _, _, _) returned given {
+      identical(given, Command.cards(tags, options, asked))
+    }
+  }
+
   command = cli.read<Command>("asking-price") catch e { return cli.report(e) }
   run(command) catch failure {
     return match failure {
