@@ -6,25 +6,32 @@ None.
 ## Rules that must always hold
 1. Every answer on a key really makes the price, and uses each tag at most once.
 2. Every step comes to a positive whole number.
-3. A pupil never finds a way that the key has missed.
+3. A pupil who keeps to the card's rules never finds a way that the key has missed.
 4. Reordered or rebracketed sums and products count as one solution, and nothing else does.
-5. A price's grade is that of its easiest solution: nobody can make it with easier operations.
+5. A price's grade is that of its easiest solution: nobody who keeps to the card's rules can make it with easier operations.
 6. A price that the program chooses can be made, and in only a few ways.
 7. A card doesn't give its answer away, and is never saved without its key.
 8. Every chosen price is within each end of the range that the teacher gave.
-9. A pack is only short or uneven when no card that fits the teacher's request is left.
+9. A pack is only short or uneven when no card that fits the teacher's request and limits is left.
 10. A printed key shows every way, each whole on one sheet.
+11. Every step on a key keeps the limits printed on its card.
 
 ## Other rules
 - Differences and quotients count as parts of sums and products. So `9 − (5 − 2)`, `9 + 2 − 5` and `9 − 5 + 2` are one solution, and so are `12 ÷ (6 ÷ 3)` and `12 × 3 ÷ 6`. But `2 + 2` and `2 × 2` are two, as are `7 × 1` and `7 ÷ 1`.
 - A solution's grade is that of its hardest operation, in the order + − × ÷. The number of steps only breaks ties.
 - Tags may be left over, and a tag that equals the price is a solution with no steps.
 - Tags with the same number are interchangeable, so swapping them isn't a new solution. The order in which tags are given doesn't matter.
-- Each solution is shown in the arrangement with the fewest brackets, and then the smallest results along the way.
-- `targets` and `cards` leave out a price that's on a tag or one step away. With just two tags, one step is allowed. `solve` takes any price.
-- Tags are dealt from 2 to 12, 15, 20 and 25, with no repeats on a card.
+- A way counts, once, if any arrangement of it keeps all the limits at every step. So `--ops subtract` allows `9 − (5 − 2)`.
+- Each solution is shown in the arrangement with the fewest brackets, and then the smallest results along the way, among those that keep the limits.
+- `--tables 2-12` is still a limit, since it rules out `13 × 2`. It rules out `1 × 1` and `1 ÷ 1` too, as there's no 1 table.
+- A list has no spaces, and a range may be one table, as in `5-5`. If a limit is given twice, the last one counts, as with any option.
+- `--max-price` may be above `--up-to`. A high `--up-to` doesn't raise the default highest price.
+- `targets` and `cards` leave out a price that's on a tag or one step away within the limits. With just two tags, one step is allowed. `solve` takes any price.
+- Tags are dealt from 2 to 12, 15, 20 and 25, leaving out those above `--up-to`, with no repeats on a card.
 - In a pack, the grades take turns, and the others fill in for one that runs out. When dealing, a grade has only run out once every hand has been ruled out, so the seed never decides whether a pack can be made.
 - The "few hands fit" notice goes by the clock, so a deal that's only slow because of a large `--count` prints it too.
 - If `cards` can't find as many as were asked for, it saves none. If saving fails partway, the earlier files stay.
-- Files are named for their grade, price and tags, so a later run into the same folder never replaces a different puzzle.
+- Files are named for their grade, price, tags and limits, so a later run into the same folder never replaces a different puzzle.
+- A card names only the allowed signs, and has no hint if none of its grade's is allowed. That only happens when `solve` is given a price that's on a tag.
+- A key's heading has a line for each limit. The one for `--ops` reads "Use + − only."
 - A key shows every solution, and grows taller when they don't fit in one row. A row that moves to the next sheet starts 6 mm down it. The bottom margin is cut short where it would start a blank sheet.
