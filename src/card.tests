@@ -1,4 +1,5 @@
 import ./helpers { shown, solved }
+import ./limits { no_limits }
 import ./puzzle { Tags }
 
 test "a card shows the price, the tags and a hint, and nothing of the answer" {
@@ -39,7 +40,7 @@ test "a card with just one way says that rearranging it doesn't count" {
 test "every card of a hand has its own words, and no others" {
   hands: List<Tags> = [[7], [4, 4], [2, 3, 7], [2, 3, 4, 7], [1, 1, 2, 2, 3]]
   tags = hands[each(0..5)]
-  for asked in puzzle.puzzles_between(tags, 1, Int.max_value()) {
+  for asked in puzzle.puzzles_between(tags, no_limits, 1, Int.max_value()) {
     signs = ["+", "+ −", "+ − ×", "+ − × ÷"][asked.grade() - 1]
     ways = match asked.solutions.size {
       1 => "There is just one way."

@@ -4,6 +4,7 @@ part proofs/dealing
 import random { Rng }
 import ./expression { Expression, is_legal }
 import ./grade { Grade, all_grades, needs_only }
+import ./limits { are_in_reach }
 import ./puzzle { Positive, Puzzle, max_tags }
 import ./search { is_drawn_from, tags_in }
 import ./targets { Wishes, is_target, targets }
@@ -63,9 +64,9 @@ pub type Dealer {
   // A hand has nothing left at these grades, so it needn't be solved again to find that out.
   spent: Set<(List<Int>, Int)>,
 }
-  claim every hand in @hands { is_hand(hand, @size) }
+  claim every hand in @hands { is_hand(hand, @size) and are_in_reach(hand, @wishes.limits) }
   claim every hand: [Int] {
-    if is_hand(hand, @size) { @hands.has(hand) }
+    if is_hand(hand, @size) and are_in_reach(hand, @wishes.limits) { @hands.has(hand) }
   }
   claim every possible: Puzzle {
     if @spent.has((possible.tags, possible.grade())) and is_target(possible, @wishes) {
@@ -76,7 +77,8 @@ pub type Dealer {
 pub fn Dealer.new(size: HandSize, wishes: Wishes) -> Dealer {
   claim result.size == size and result.wishes == wishes and result.dealt.is_empty()
 
-  Dealer { size, wishes, dealt: Set(), hands: all_hands(size), spent: Set() }
+  hands = all_hands(size).filter(hand => hand.all(tag => wishes.limits.reaches(tag)))
+  Dealer { size, wishes, dealt: Set(), hands, spent: Set() }
 }
 
 // Whether every puzzle of this grade that any hand can make has been dealt.
@@ -129,6 +131,7 @@ pub fn Dealer.deal(edit self, grade: Grade, edit rng: Rng, before_solving: fn())
 
 // Returns the hand's targets that haven't been dealt.
 fn Dealer.unused_in(self, hand: [Int]) -> List<Puzzle> {
+  proved require are_in_reach(hand, @wishes.limits)
   claim if succeeds {
     every each in result {
       each.tags == hand and is_target(each, @wishes) and not @dealt.has((each.tags, each.price))
@@ -149,7 +152,9 @@ fn Dealer.unused_in(self, hand: [Int]) -> List<Puzzle> {
   found = targets(hand.map(tag => Positive(tag)), @wishes)
   prove every possible: Puzzle {
     every each in found {
-      if possible.tags == hand and possible.price == each.price { possible.grade() == each.grade() }
+      if possible.tags == hand and possible.limits == each.limits and possible.price == each.price {
+        possible.grade() == each.grade()
+      }
     }
   }
 

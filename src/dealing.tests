@@ -1,5 +1,6 @@
 import random
 import ./helpers { usual }
+import ./limits { Limits }
 
 test "hands are made from 2 to 12, 15, 20 and 25" {
   expect all_hands(1).join([]) == [2, 3, 4, 5, 6, 7, 8, 9, 10, 11, 12, 15, 20, 25]
@@ -28,4 +29,10 @@ test "hands that fall short are passed over without losing a card" {
   solved = all_hands(3).flat_map(hand => targets(hand.map(tag => Positive(tag)), dealer.wishes))
   expect dealer.dealt
     == Set.of(solved.filter(each => each.grade() == grade).map(each => (each.tags, each.price)))
+}
+
+test "only the tags within the highest number are dealt, and all of those are" {
+  (up_to, tags) = each((2, 0), (3, 2), (14, 11), (15, 12), (24, 13), (25, 14))
+  dealer = Dealer(2, Wishes { ..usual, limits: Limits { up_to } })
+  expect Set.of(dealer.hands.join([])) == Set.of(deck[..tags])
 }

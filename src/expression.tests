@@ -1,4 +1,5 @@
 import ./helpers { parse }
+import ./limits { no_limits }
 import ./search
 
 test "a step has to come to a positive whole number" {
@@ -23,5 +24,7 @@ test "only the brackets that matter are written" {
 }
 
 test "every expression's text reads back as the same steps" {
-  for written in search.expressions([24, 6, 2, 1]) { expect parse(written.text()) == written }
+  for written in search.expressions([24, 6, 2, 1], no_limits) {
+    expect parse(written.text()) == written
+  }
 }

@@ -1,12 +1,16 @@
 import ./expression { Expression, Operation }
+import ./limits { Limits, Operations, Table, Tables, no_limits }
 import ./puzzle { Puzzle, Tags }
 import ./request { Request }
 
 pub const usual = Request {}.wishes()
 
-pub fn solved(tags: Tags, price: Int) -> Puzzle {
-  puzzle.solve(tags, price) else panic("it can't be made")
+pub fn solved(tags: Tags, price: Int, limits: Limits = no_limits) -> Puzzle {
+  puzzle.solve(tags, limits, price) else panic("it can't be made")
 }
+
+pub fn with_ops(ops: [Operation]) -> Limits { Limits { ops: Operations(ops) } }
+pub fn with_tables(tables: [Table]) -> Limits { Limits { tables: Tables(tables) } }
 
 // The words that a picture shows, in the order in which they're drawn.
 pub fn shown(svg: Str) -> List<Text> {

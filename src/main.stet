@@ -5,6 +5,7 @@ import random
 import system
 import ./dealing { HandSize, is_hand }
 import ./expression { TooLarge }
+import ./limits { no_limits }
 import ./notice { Notice }
 import ./pack { are_different, is_in, keeps_up }
 import ./puzzle { Positive, Puzzle, Tags, max_tags }
@@ -50,7 +51,7 @@ const widening_hint = "Try other tags, a higher --max-ways or a wider range of p
 fn print(text: Str) { io.with_stdout(add => add(text)) }
 
 fn solve(tags: Tags, options: Solve) {
-  found = puzzle.solve(tags.sorted(), options.price)
+  found = puzzle.solve(tags.sorted(), no_limits, options.price)
     else fail NoPuzzle { message: "{options.price} can't be made from {report.tag_list(tags)}" }
 
   if options.out is some(folder) { _ = saving.save(folder.path(), found) }

@@ -7,7 +7,8 @@ import random
 import ./expression { Expression, Operation }
 import ./grade { grade_of }
 import ./helpers { calculate }
-import ./puzzle { Tags, puzzles_between }
+import ./limits { Limits, Operations, Table, Tables }
+import ./puzzle { Positive, Tags, puzzles_between }
 
 const prime: i128 = (1 << 61) - 1
 
@@ -48,9 +49,43 @@ table grade_for(operation: Operation) -> Int {
   :divide   => 4
 }
 
-fn combined(left: Number, operation: Operation, right: Number) -> Number? {
+// What a class knows, as a pupil would look it up.
+data Class {
+  ops: List<Operation> = Operation.all,
+  up_to: Positive? = none,
+  tables: List<Table>? = none,
+}
+
+fn Class.limits(self) -> Limits {
+  Limits { ops: Operations(@ops), up_to: @up_to, tables: @tables.map(tables => Tables(tables)) }
+}
+
+// Recites each table, to see whether this step comes up.
+fn is_recited(left: Int, operation: Operation, right: Int, tables: [Table]) -> Bool {
+  for known in tables {
+    for times in 1..=12 {
+      lines = if operation == :multiply {
+        [(times, Int(known)), (Int(known), times)]
+      } else {
+        [(times * known, Int(known)), (times * known, times)]
+      }
+
+      if lines.has((left, right)) { return true }
+    }
+  }
+
+  false
+}
+
+fn combined(left: Number, operation: Operation, right: Number, class: Class) -> Number? {
+  value = try calculate(left.value, operation, right.value)
+  if not class.ops.has(operation) or (class.up_to is some(top) and value > top) { return none }
+  if operation is :multiply | :divide and class.tables is some(tables) {
+    if not is_recited(left.value, operation, right.value, tables) { return none }
+  }
+
   Number {
-    value: try calculate(left.value, operation, right.value),
+    value,
     grade: max(grade_for(operation), max(left.grade, right.grade)),
     fingerprints: List.filled_by(left.fingerprints.size, at => {
       calculate_modulo(left.fingerprints[at], operation, right.fingerprints[at])
@@ -58,7 +93,7 @@ fn combined(left: Number, operation: Operation, right: Number) -> Number? {
   }
 }
 
-fn play(numbers: [Number], edit answers: Map<Int, Ways>) {
+fn play(numbers: [Number], class: Class, edit answers: Map<Int, Ways>) {
   for i, left in numbers {
     edit grade = answers.get_or_insert(left.value, Map()).get_or_insert(left.name(), left.grade)
     grade = min(grade, left.grade)
@@ -66,12 +101,12 @@ fn play(numbers: [Number], edit answers: Map<Int, Ways>) {
     for j, right in numbers {
       if i == j { continue }
       for operation in Operation.all {
-        var next: List<Number> = [combined(left, operation, right) else continue]
+        var next: List<Number> = [combined(left, operation, right, class) else continue]
         for k, other in numbers {
           if k != i and k != j { next.push(other) }
         }
 
-        play(next, edit answers)
+        play(next, class, edit answers)
       }
     }
   }
@@ -104,29 +139,29 @@ fn laid_out(tags: [Int]) -> List<Number> {
 }
 
 // Plays one of the program's solutions on the model's table, to find out which way it is.
-fn replay(solution: Expression, edit unused: List<Number>) -> Number {
+fn replay(solution: Expression, class: Class, edit unused: List<Number>) -> Number {
   :step(operation, left, right, _) = solution else {
     at = unused.find_where(tag => tag.value == solution.value()) else panic("there's no such tag")
     return unused.remove(at)
   }
 
-  first = replay(left.value, edit unused)
-  second = replay(right.value, edit unused)
-  combined(first, operation, second) else panic("a step isn't allowed")
+  first = replay(left.value, class, edit unused)
+  second = replay(right.value, class, edit unused)
+  combined(first, operation, second, class) else panic("a step isn't allowed")
 }
 
-fn expect_same_as_model(tags: Tags) {
+fn expect_same_as_model(tags: Tags, class: Class = Class {}) {
   numbers = laid_out(tags)
   var answers = Map<Int, Ways>()
-  play(numbers, edit answers)
+  play(numbers, class, edit answers)
 
-  found = puzzles_between(tags, 1, Int.max_value())
+  found = puzzles_between(tags, class.limits(), 1, Int.max_value())
   expect found.map(each => each.price).sorted() == answers.keys().sorted()
   for each in found {
     ways = answers[each.price]
     listed = each.solutions.map(solution => {
       var unused = copy numbers
-      (replay(solution, edit unused).name(), Int(grade_of(solution)))
+      (replay(solution, class, edit unused).name(), Int(grade_of(solution)))
     })
 
     expect listed.sorted() == ways.map((name, grade) => (name, grade)).sorted()
@@ -146,4 +181,36 @@ test "five tags agree with the model" {
   set_time_limit(120s)
   hands: List<Tags> = [[1, 2, 3, 4, 6], [100, 7, 25, 3, 50], [2, 2, 4, 4, 8], [1, 1, 1, 2, 3]]
   expect_same_as_model(hands[each(0..4)])
+}
+
+type Headroom = Int where 0 <= it <= 40
+
+test "up to four tags agree with the model under any limits" (
+  hand: SmallHand,
+  banned: Operation?,
+  also_banned: Operation?,
+  headroom: Headroom?,
+  tables: List<Table>,
+) {
+  set_time_limit(120s)
+  tags: Tags = hand.map(tag => Int(tag))
+  highest = tags.max() else panic("a hand has a tag")
+  expect_same_as_model(tags, Class {
+    ops: Operation.all.filter(operation => banned != operation and also_banned != operation),
+    up_to: headroom.map(extra => Positive(highest + extra)),
+    tables: if tables.is_empty() { none } else { tables },
+  })
+}
+
+test "five tags agree with the model under limits" {
+  set_time_limit(120s)
+  hands: List<Tags> = [[1, 2, 3, 4, 6], [2, 5, 10, 13, 20]]
+  classes = [
+    Class { ops: [:subtract] },
+    Class { ops: [:divide] },
+    Class { ops: [:add, :subtract], up_to: 20 },
+    Class { tables: [2, 5, 10] },
+    Class { ops: [:subtract, :multiply, :divide], up_to: 30, tables: [2, 3, 4, 5] },
+  ]
+  expect_same_as_model(hands[each(0..2)], classes[each(0..5)])
 }

@@ -2,6 +2,7 @@
 import random { Rng }
 import ./dealing { Dealer, HandSize, is_hand }
 import ./grade { Grade, all_grades }
+import ./limits { are_in_reach }
 import ./puzzle { Puzzle, Tags, ways_and_grade_are_fixed }
 import ./targets { Wishes, has_every_target, is_target, targets }
 
@@ -22,6 +23,7 @@ pub spec fn keeps_up(grade: Int, cards: [Puzzle]) -> Bool {
 
 // Every card has these tags. Returns fewer than `count` only if no more prices fit.
 pub fn from_tags(tags: Tags, wishes: Wishes, count: Int, edit rng: Rng) -> List<Puzzle> {
+  proved require are_in_reach(tags, wishes.limits)
   claim if succeeds {
     every card in result { card.tags == tags and is_target(card, wishes) }
   }
@@ -62,7 +64,9 @@ pub fn from_tags(tags: Tags, wishes: Wishes, count: Int, edit rng: Rng) -> List<
   proof permutation_distinct(turns.pack + pool, all_targets, card => card.price)
   prove every possible: Puzzle {
     every left in pool {
-      if possible.tags == left.tags and possible.price == left.price {
+      if possible.tags == left.tags
+          and possible.limits == left.limits
+          and possible.price == left.price {
         keeps_up(possible.grade(), turns.pack)
       }
     }

@@ -1,5 +1,6 @@
 import random
-import ./helpers { solved, usual }
+import ./helpers { solved, usual, with_ops }
+import ./limits { Limits }
 import ./puzzle { Positive }
 
 fn grades(pack: [Puzzle]) -> List<Int> { pack.map(each => Int(each.grade())) }
@@ -30,6 +31,19 @@ test "a pack that's asked for too much has every target once" {
   // Two tags from the deck only add up to 10 as 2 + 8, 3 + 7 or 4 + 6.
   tens = from_deals(2, Wishes { ..usual, max_price: 10, grade: 1 }, 1000, edit rng, () => {})
   expect tens.map(each => each.tags).sorted() == [[2, 8], [3, 7], [4, 6]]
+}
+
+test "the grades that the limits leave take turns" {
+  var rng = random.new(each(0..3))
+  wishes = Wishes { ..usual, limits: with_ops([:add, :multiply]) }
+  expect grades(from_deals(3, wishes, 6, edit rng, () => {})) == [1, 1, 1, 3, 3, 3]
+}
+
+test "a short pack has every card within the limits" {
+  var rng = random.new(1)
+  wishes = Wishes { ..usual, min_price: 1, limits: Limits { ..with_ops([:add]), up_to: 10 } }
+  expect from_deals(3, wishes, 1000, edit rng, () => {})
+    == [solved([2, 3, 4], 9, wishes.limits), solved([2, 3, 5], 10, wishes.limits)]
 }
 
 // Of the 1,001 hands of four, only 12, 15, 20 and 25 add up to 72 or more.

@@ -1,6 +1,7 @@
 // A price to make from some tags, with one expression for each really different way to make it.
 import ./expression { Expression }
 import ./grade { Grade, effort, grade_of, needs_only }
+import ./limits { Limits, are_in_reach }
 import ./rearrangement { is_rearrangement }
 import ./search { is_allowed }
 import ./shape { shape, shape_text, shapes_match_rearrangements }
@@ -10,28 +11,30 @@ pub const max_tags = 5
 pub type Positive = Int where it >= 1, "has to be at least 1"
 pub type Tags = List<Positive> where 1 <= it.size <= max_tags, "give one to five tags"
 
-pub spec fn is_solution(written: Expression, tags: [Int], price: Int) -> Bool {
-  is_allowed(written, tags) and written.value() == price
+pub spec fn is_solution(written: Expression, tags: [Int], limits: Limits, price: Int) -> Bool {
+  is_allowed(written, tags, limits) and written.value() == price
 }
 
 // The solutions go from easy to hard.
 pub type Puzzle {
   pub readonly tags: List<Int>,
+  pub readonly limits: Limits,
   pub readonly price: Int,
   pub readonly solutions: List<Expression>,
 }
   claim every tag in @tags { tag >= 1 }
+  claim are_in_reach(@tags, @limits)
   claim @solutions.size >= 1
-  claim every listed in @solutions { is_solution(listed, @tags, @price) }
+  claim every listed in @solutions { is_solution(listed, @tags, @limits, @price) }
 
   // No way is missed, and none is listed twice.
   claim every written: Expression {
-    if is_solution(written, @tags, @price) { is_listed(written, @solutions) }
+    if is_solution(written, @tags, @limits, @price) { is_listed(written, @solutions) }
   }
   claim has_no_repeats(@solutions)
 
   claim every written: Expression {
-    if is_solution(written, @tags, @price) { grade_of(@solutions[0]) <= grade_of(written) }
+    if is_solution(written, @tags, @limits, @price) { grade_of(@solutions[0]) <= grade_of(written) }
   }
 
 spec fn is_listed(written: Expression, solutions: [Expression]) -> Bool {
@@ -48,15 +51,18 @@ pub fn Puzzle.grade(self) -> Grade {
   // The operations of this grade are enough, and nobody can do it with those of a lower one.
   claim any listed in @solutions { needs_only(listed, result) }
   claim every written: Expression {
-    if result > 1 and is_solution(written, @tags, @price) { not needs_only(written, result - 1) }
+    if result > 1 and is_solution(written, @tags, @limits, @price) {
+      not needs_only(written, result - 1)
+    }
   }
 
   grade_of(@solutions[0])
 }
 
-// The number of ways and the grade are facts about the tags and the price, whoever works them out.
+// The number of ways and the grade follow from the tags, the limits and the price, whoever works
+// them out.
 pub proof fn ways_and_grade_are_fixed(a: Puzzle, b: Puzzle) {
-  require a.tags == b.tags, a.price == b.price
+  require a.tags == b.tags, a.limits == b.limits, a.price == b.price
   claim a.solutions.size == b.solutions.size and a.grade() == b.grade()
 
   has_no_more_ways(a, b)
@@ -64,7 +70,7 @@ pub proof fn ways_and_grade_are_fixed(a: Puzzle, b: Puzzle) {
 }
 
 proof fn has_no_more_ways(a: Puzzle, b: Puzzle) {
-  require a.tags == b.tags, a.price == b.price
+  require a.tags == b.tags, a.limits == b.limits, a.price == b.price
   claim a.solutions.size <= b.solutions.size
 
   prove every ours in a.solutions {
@@ -79,43 +85,50 @@ proof fn has_no_more_ways(a: Puzzle, b: Puzzle) {
 }
 
 // Returns a puzzle for each price from `low` to `high` that the tags can make, in no set order.
-pub fn puzzles_between(tags: Tags, low: Int, high: Int) -> List<Puzzle> {
+pub fn puzzles_between(tags: Tags, limits: Limits, low: Int, high: Int) -> List<Puzzle> {
+  proved require are_in_reach(tags, limits)
   claim if succeeds {
-    every found in result { found.tags == tags and low <= found.price <= high }
+    every found in result {
+      found.tags == tags and found.limits == limits and low <= found.price <= high
+    }
   }
 
   claim if succeeds { result.all_distinct(found => found.price) }
 
   claim if succeeds {
     every written: Expression {
-      if is_allowed(written, tags) and low <= written.value() <= high {
+      if is_allowed(written, tags, limits) and low <= written.value() <= high {
         any found in result { found.price == written.value() }
       }
     }
   }
 
-  in_range = search.expressions(tags).filter(found => low <= found.value() <= high)
+  in_range = search.expressions(tags, limits).filter(found => low <= found.value() <= high)
   var puzzles = List<Puzzle>()
   for price, ways in in_range.group_by(found => found.value()) {
-    prove every way in ways { is_solution(way, tags, price) }
+    prove every way in ways { is_solution(way, tags, limits, price) }
     prove every written: Expression {
-      if is_solution(written, tags, price) { ways.has(written) }
+      if is_solution(written, tags, limits, price) { ways.has(written) }
     }
 
-    puzzles.push(Puzzle { tags, price, solutions: easiest_of_each_shape(ways) })
+    puzzles.push(Puzzle { tags, limits, price, solutions: easiest_of_each_shape(ways) })
   }
 
   puzzles
 }
 
-// Returns none if the tags can't make the price.
-pub fn solve(tags: Tags, price: Int) -> Puzzle? {
-  claim if succeeds and result is some(found) { found.tags == tags and found.price == price }
-  claim if succeeds and result is none {
-    every written: Expression { not is_solution(written, tags, price) }
+// Returns none if the tags can't make the price within the limits.
+pub fn solve(tags: Tags, limits: Limits, price: Int) -> Puzzle? {
+  proved require are_in_reach(tags, limits)
+  claim if succeeds and result is some(found) {
+    found.tags == tags and found.limits == limits and found.price == price
   }
 
-  puzzles_between(tags, price, price).first()
+  claim if succeeds and result is none {
+    every written: Expression { not is_solution(written, tags, limits, price) }
+  }
+
+  puzzles_between(tags, limits, price, price).first()
 }
 
 fn easiest_of_each_shape(ways: [Expression]) -> List<Expression> {

@@ -1,8 +1,9 @@
 import ./expression { TooLarge }
-import ./helpers { solved }
+import ./helpers { solved, with_ops, with_tables }
+import ./limits { no_limits }
 
-fn ways(tags: Tags, price: Int) -> List<Text> {
-  solved(tags, price).solutions.map(way => way.text())
+fn ways(tags: Tags, price: Int, limits: Limits = no_limits) -> List<Text> {
+  solved(tags, price, limits).solutions.map(way => way.text())
 }
 
 test "all the arrangements of a sum are one solution" {
@@ -19,8 +20,10 @@ test "a key shows the arrangement that reads best" {
 }
 
 test "a price that needs a fraction can't be made" {
-  expect solve([1, 5, 6, 7], 21) is none               // 6 ÷ (1 − 5 ÷ 7)
-  expect solve([1, 5, 5, 5], 24)?.solutions.size == 1  // 5 × 5 − 1, but not (5 − 1 ÷ 5) × 5
+  expect solve([1, 5, 6, 7], no_limits, 21) is none  // 6 ÷ (1 − 5 ÷ 7)
+
+  // 5 × 5 − 1, but not (5 − 1 ÷ 5) × 5
+  expect solve([1, 5, 5, 5], no_limits, 24)?.solutions.size == 1
 }
 
 test "the grade comes from the easiest solution" {
@@ -48,26 +51,44 @@ fn results_total(way: Expression) -> Int {
 type SmallTag = Int where 1 <= it <= 12
 type SmallHand = List<SmallTag> where 1 <= it.size <= 4
 
-test "ways go from easy to hard, each in the arrangement that reads best" (hand: SmallHand) {
-  set_time_limit(120s)
-  tags: Tags = hand.map(tag => Int(tag))
+fn expect_best_arrangements(tags: Tags, limits: Limits) {
   var shown = Map<Text, Expression>()
-  for found in puzzles_between(tags, 1, Int.max_value()) {
+  for found in puzzles_between(tags, limits, 1, Int.max_value()) {
     expect found.solutions.map(way => reading_effort(way)).is_sorted()
     for way in found.solutions { shown[shape(way)] = way }
   }
 
-  for written in search.expressions(tags) {
+  for written in search.expressions(tags, limits) {
     expect reading_effort(shown[shape(written)]) <= reading_effort(written)
   }
+}
+
+test "ways go from easy to hard, each in the arrangement that reads best" (hand: SmallHand) {
+  set_time_limit(120s)
+  tags: Tags = hand.map(tag => Int(tag))
+  expect_best_arrangements(tags, no_limits)
+  expect_best_arrangements(tags, Limits { ..with_tables([2, 3, 10]), up_to: 30 })
+}
+
+test "a way counts if any arrangement of it keeps the limits, and is shown in that one" {
+  expect ways([4, 8, 10], 5) == ["4 × 10 ÷ 8"]
+  expect ways([4, 8, 10], 5, Limits { up_to: 20 }) == ["10 ÷ (8 ÷ 4)"]
+  expect ways([2, 5, 9], 6, with_ops([:subtract])) == ["9 − (5 − 2)"]
+  expect ways([2, 3, 4], 24, with_tables([2, 3])) == ["2 × 4 × 3"]
+}
+
+test "the grade goes by the solutions within the limits, and keeps its number" {
+  expect solved([2, 5, 7], 10).grade() == 2
+  expect solved([2, 5, 7], 10, with_ops([:add, :multiply])).grade() == 3
+  expect solve([2, 5, 7], with_ops([:add]), 10) is none
 }
 
 test "tags are refused only when a step would really overflow" {
   largest = Int.max_value()
   expect ways([1, largest - 1], largest) == ["1 + {largest - 1}"]
   expect ways([7, largest / 7], largest) == ["7 × {largest / 7}"]
-  expect solve([1, largest], 1) fails TooLarge {}
-  expect solve([7, largest / 7 + 1], 7) fails TooLarge {}
+  expect solve([1, largest], no_limits, 1) fails TooLarge {}
+  expect solve([7, largest / 7 + 1], no_limits, 7) fails TooLarge {}
 }
 
 // No step with five tags up to 6,200 comes to more than this product.

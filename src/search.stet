@@ -1,6 +1,7 @@
-// Builds every legal expression from some tags: first each way to lay tags out in a row, and then
-// each way to put operations and brackets into that row.
+// Builds every expression that a class may write with some tags: first each way to lay tags out in
+// a row, and then each way to put operations and brackets into that row.
 import ./expression { Expression, Operation, is_legal }
+import ./limits { Limits, are_in_reach, keeps_limits }
 
 // The tags that an expression uses, from left to right.
 pub spec fn tags_in(expression: Expression) -> [Int] {
@@ -17,20 +18,25 @@ pub spec fn is_drawn_from(row: [Int], tags: [Int]) -> Bool {
   every number in row { row.count_of(number) <= tags.count_of(number) }
 }
 
-// Whether a pupil who holds these tags may write this expression.
-pub spec fn is_allowed(expression: Expression, tags: [Int]) -> Bool {
-  is_legal(expression) and is_drawn_from(tags_in(expression), tags)
+spec fn keeps_rules(expression: Expression, limits: Limits) -> Bool {
+  is_legal(expression) and keeps_limits(expression, limits)
 }
 
-pub fn expressions(tags: [Int]) -> List<Expression> {
+// Whether a pupil who holds these tags may write this expression.
+pub spec fn is_allowed(expression: Expression, tags: [Int], limits: Limits) -> Bool {
+  keeps_rules(expression, limits) and is_drawn_from(tags_in(expression), tags)
+}
+
+pub fn expressions(tags: [Int], limits: Limits) -> List<Expression> {
   require every tag in tags { tag >= 1 }
+  proved require are_in_reach(tags, limits)
   claim if succeeds {
-    every found in result { is_allowed(found, tags) }
+    every found in result { is_allowed(found, tags, limits) }
   }
 
   claim if succeeds {
     every written: Expression {
-      if is_allowed(written, tags) { result.has(written) }
+      if is_allowed(written, tags, limits) { result.has(written) }
     }
   }
 
@@ -38,14 +44,16 @@ pub fn expressions(tags: [Int]) -> List<Expression> {
   var found = List<Expression>()
   for at, row in all_rows {
     invariant every written: Expression {
-      if is_legal(written) and all_rows[..at].has(tags_in(written)) { found.has(written) }
+      if keeps_rules(written, limits) and all_rows[..at].has(tags_in(written)) {
+        found.has(written)
+      }
     }
 
-    found.append(expressions_in_order(row))
+    found.append(expressions_in_order(row, limits))
   }
 
   prove every written: Expression {
-    if is_allowed(written, tags) { found.has(written) }
+    if is_allowed(written, tags, limits) { found.has(written) }
   } by {
     drawn_is_no_longer(tags_in(written), tags)
   }
@@ -84,16 +92,17 @@ fn rows(tags: [Int]) -> List<List<Int>> {
   found
 }
 
-// Every legal expression that uses the whole row, from left to right.
-fn expressions_in_order(row: [Int]) -> List<Expression> {
+// Every expression that keeps the rules and uses the whole row, from left to right.
+fn expressions_in_order(row: [Int], limits: Limits) -> List<Expression> {
   proved require every tag in row { tag >= 1 }
+  proved require are_in_reach(row, limits)
   claim if succeeds {
-    every found in result { is_legal(found) and tags_in(found) == row }
+    every found in result { keeps_rules(found, limits) and tags_in(found) == row }
   }
 
   claim if succeeds {
     every written: Expression {
-      if is_legal(written) and tags_in(written) == row { result.has(written) }
+      if keeps_rules(written, limits) and tags_in(written) == row { result.has(written) }
     }
   }
 
@@ -101,7 +110,7 @@ fn expressions_in_order(row: [Int]) -> List<Expression> {
   var found = List<Expression>()
   for cut in 1..row.size {
     invariant every written: Expression {
-      if is_legal(written)
+      if keeps_rules(written, limits)
           and tags_in(written) == row
           and written is :step(_, left, _, _)
           and tags_in(left.value).size < cut {
@@ -109,56 +118,63 @@ fn expressions_in_order(row: [Int]) -> List<Expression> {
       }
     }
 
-    lefts = expressions_in_order(row[..cut])
-    rights = expressions_in_order(row[cut..])
-    found.append(steps_between(lefts, rights))
+    lefts = expressions_in_order(row[..cut], limits)
+    rights = expressions_in_order(row[cut..], limits)
+    found.append(steps_between(lefts, rights, limits))
   }
 
   found
 }
 
-spec fn is_step_between(written: Expression, lefts: [Expression], rights: [Expression]) -> Bool {
-  is_legal(written)
+spec fn is_step_between(
+  written: Expression,
+  lefts: [Expression],
+  rights: [Expression],
+  limits: Limits,
+) -> Bool {
+  keeps_rules(written, limits)
     and written is :step(_, left, right, _)
     and lefts.has(left.value)
     and rights.has(right.value)
 }
 
-// Every legal step that has one of `lefts` on its left and one of `rights` on its right.
-fn steps_between(lefts: [Expression], rights: [Expression]) -> List<Expression> {
-  proved require every left in lefts { is_legal(left) }
-  proved require every right in rights { is_legal(right) }
+// Every step that keeps the rules, with one of `lefts` on its left and one of `rights` on its
+// right.
+fn steps_between(lefts: [Expression], rights: [Expression], limits: Limits) -> List<Expression> {
+  proved require every left in lefts { keeps_rules(left, limits) }
+  proved require every right in rights { keeps_rules(right, limits) }
   claim if succeeds {
-    every found in result { is_step_between(found, lefts, rights) }
+    every found in result { is_step_between(found, lefts, rights, limits) }
   }
 
   claim if succeeds {
     every written: Expression {
-      if is_step_between(written, lefts, rights) { result.has(written) }
+      if is_step_between(written, lefts, rights, limits) { result.has(written) }
     }
   }
 
   var found = List<Expression>()
   for left in lefts {
-    for right in rights { add_steps(edit found, left, right) }
+    for right in rights { add_steps(edit found, left, right, limits) }
   }
 
   found
 }
 
 // Adds a step for each operation that may join these two.
-fn add_steps(edit found: List<Expression>, left: Expression, right: Expression) {
-  proved require is_legal(left), is_legal(right)
+fn add_steps(edit found: List<Expression>, left: Expression, right: Expression, limits: Limits) {
+  proved require keeps_rules(left, limits), keeps_rules(right, limits)
   claim if succeeds {
     every written: Expression {
-      found.has(written) == ((old found).has(written) or is_step_between(written, [left], [right]))
+      found.has(written)
+        == ((old found).has(written) or is_step_between(written, [left], [right], limits))
     }
   }
 
   shared_left = Frozen.of(left)
   shared_right = Frozen.of(right)
   for operation in Operation.all {
-    if operation.apply(left.value(), right.value()) is some(value) {
+    if limits.apply(left.value(), operation, right.value()) is some(value) {
       found.push(:step(operation, shared_left, shared_right, value))
     }
   }

@@ -3,35 +3,46 @@ part proofs/targets
 
 import ./expression { Expression, Operation, is_true }
 import ./grade { Grade, step_count }
+import ./limits { Limits, are_in_reach, is_known, no_limits }
 import ./puzzle { Positive, Puzzle, Tags, is_solution, ways_and_grade_are_fixed }
 import ./rearrangement { is_rearrangement, rearranging_keeps_the_tags }
 import ./search { tags_in }
 
 // A request, with its defaults filled in.
-pub data Wishes { min_price: Positive, max_price: Positive, max_ways: Positive, grade: Grade? }
-  where min_price <= max_price
+pub data Wishes {
+  min_price: Positive,
+  max_price: Positive,
+  max_ways: Positive,
+  grade: Grade?,
+  limits: Limits = no_limits,
+} where min_price <= max_price
 
 pub spec fn is_wished_for(puzzle: Puzzle, wishes: Wishes) -> Bool {
-  wishes.min_price <= puzzle.price <= wishes.max_price
+  puzzle.limits == wishes.limits
+    and wishes.min_price <= puzzle.price <= wishes.max_price
     and 1 <= puzzle.solutions.size <= wishes.max_ways
     and (wishes.grade is none or wishes.grade == puzzle.grade())
 }
 
-spec fn is_one_step_from(price: Int, tags: [Int]) -> Bool {
+spec fn is_one_step_from(price: Int, tags: [Int], limits: Limits) -> Bool {
   any i in 0..tags.size {
     any j in 0..tags.size {
-      any operation: Operation { i != j and is_true(tags[i], operation, tags[j], price) }
+      any operation: Operation {
+        i != j
+          and is_true(tags[i], operation, tags[j], price)
+          and is_known(tags[i], operation, tags[j], price, limits)
+      }
     }
   }
 }
 
 // With only two tags, one step is all there is.
-spec fn is_too_near(price: Int, tags: [Int]) -> Bool {
-  tags.has(price) or (tags.size > 2 and is_one_step_from(price, tags))
+spec fn is_too_near(price: Int, tags: [Int], limits: Limits) -> Bool {
+  tags.has(price) or (tags.size > 2 and is_one_step_from(price, tags, limits))
 }
 
 pub spec fn is_target(puzzle: Puzzle, wishes: Wishes) -> Bool {
-  is_wished_for(puzzle, wishes) and not is_too_near(puzzle.price, puzzle.tags)
+  is_wished_for(puzzle, wishes) and not is_too_near(puzzle.price, puzzle.tags, puzzle.limits)
 }
 
 // Whether every price of these tags that's worth asking for is in the list.
@@ -44,7 +55,7 @@ pub spec fn has_every_target(listed: [Puzzle], tags: [Int], wishes: Wishes) -> B
 }
 
 fn is_obvious(puzzle: Puzzle) -> Bool {
-  claim result == is_too_near(puzzle.price, puzzle.tags)
+  claim result == is_too_near(puzzle.price, puzzle.tags, puzzle.limits)
 
   proof near_prices_have_short_ways(puzzle)
   proof short_ways_have_near_prices(puzzle)
@@ -54,6 +65,7 @@ fn is_obvious(puzzle: Puzzle) -> Bool {
 
 // Returns the prices that are worth asking for, by grade and then by price.
 pub fn targets(tags: Tags, wishes: Wishes) -> List<Puzzle> {
+  proved require are_in_reach(tags, wishes.limits)
   claim if succeeds {
     every chosen in result { chosen.tags == tags and is_target(chosen, wishes) }
   }
@@ -61,7 +73,7 @@ pub fn targets(tags: Tags, wishes: Wishes) -> List<Puzzle> {
   claim if succeeds { has_every_target(result, tags, wishes) }
   claim if succeeds { result.all_distinct(chosen => chosen.price) }
 
-  var found = puzzle.puzzles_between(tags, wishes.min_price, wishes.max_price)
+  var found = puzzle.puzzles_between(tags, wishes.limits, wishes.min_price, wishes.max_price)
   spec in_range = found
   found.retain(each => each.solutions.size <= wishes.max_ways and not is_obvious(each))
   if wishes.grade is some(wanted) { found.retain(each => each.grade() == wanted) }

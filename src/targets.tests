@@ -1,3 +1,5 @@
+import ./helpers { with_ops, with_tables }
+
 const any_price = Wishes { min_price: 1, max_price: Int.max_value(), max_ways: 3, grade: none }
 
 fn prices(tags: Tags, wishes: Wishes) -> List<Int> { targets(tags, wishes).map(each => each.price) }
@@ -23,4 +25,17 @@ test "a price with too many ways isn't chosen" {
   expect prices([2, 3, 7], Wishes { ..any_price, max_ways: 2 }).has(8)
   expect not prices([2, 3, 7], Wishes { ..any_price, max_ways: 1 }).has(8)
   expect prices([2, 3, 7], Wishes { ..any_price, max_ways: 1 }).has(12)
+}
+
+test "only the ways within the limits count as too many" {
+  one_way = Wishes { ..any_price, max_ways: 1, limits: with_ops([:add, :subtract]) }
+  expect prices([2, 3, 7], one_way).has(8)
+}
+
+test "a step that breaks a limit doesn't bring a price one step away" {
+  // 10 is 2 × 5, and also 7 − 2 + 5.
+  expect not prices([2, 5, 7], any_price).has(10)
+  expect not prices([2, 5, 7], Wishes { ..any_price, limits: with_tables([5]) }).has(10)
+  expect prices([2, 5, 7], Wishes { ..any_price, limits: with_tables([3]) }).has(10)
+  expect prices([2, 5, 7], Wishes { ..any_price, limits: with_ops([:add, :subtract]) }).has(10)
 }

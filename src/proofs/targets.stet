@@ -5,19 +5,23 @@ proof fn short_ways_have_near_prices(puzzle: Puzzle) {
   claim every way in puzzle.solutions {
     if tags_in(way).size <= 1 { puzzle.tags.has(puzzle.price) }
   } by {
-    short_way_is_near(way, puzzle.tags)  // A way with no steps is a tag.
+    short_way_is_near(way, puzzle.tags, puzzle.limits)  // A way with no steps is a tag.
   }
 
   claim every way in puzzle.solutions {
-    if tags_in(way).size == 2 { is_one_step_from(puzzle.price, puzzle.tags) }
+    if tags_in(way).size == 2 { is_one_step_from(puzzle.price, puzzle.tags, puzzle.limits) }
   } by {
-    short_way_is_near(way, puzzle.tags)
+    short_way_is_near(way, puzzle.tags, puzzle.limits)
   }
 }
 
-proof fn short_way_is_near(way: Expression, tags: [Int]) {
-  require is_solution(way, tags, way.value()), tags_in(way).size <= 2
-  claim if way is :tag(_) { tags.has(way.value()) } else { is_one_step_from(way.value(), tags) }
+proof fn short_way_is_near(way: Expression, tags: [Int], limits: Limits) {
+  require is_solution(way, tags, limits, way.value()), tags_in(way).size <= 2
+  claim if way is :tag(_) {
+    tags.has(way.value())
+  } else {
+    is_one_step_from(way.value(), tags, limits)
+  }
 
   if way is :tag(number) { prove tags_in(way).count_of(number) == 1 }
   if way is :step(operation, left, right, _) {
@@ -37,16 +41,18 @@ proof fn near_prices_have_short_ways(puzzle: Puzzle) {
     any way in puzzle.solutions { tags_in(way).size <= 1 }
   }
 
-  claim if is_one_step_from(puzzle.price, puzzle.tags) {
+  claim if is_one_step_from(puzzle.price, puzzle.tags, puzzle.limits) {
     any way in puzzle.solutions { tags_in(way).size <= 2 }
   }
 
-  (tags, price) = (puzzle.tags, puzzle.price)
+  (tags, limits, price) = (puzzle.tags, puzzle.limits, puzzle.price)
   if tags.has(price) { listed_way_is_as_short(puzzle, :tag(price)) }
   prove every i in 0..tags.size {
     every j in 0..tags.size {
       every operation: Operation {
-        if i != j and is_true(tags[i], operation, tags[j], price) {
+        if i != j
+            and is_true(tags[i], operation, tags[j], price)
+            and is_known(tags[i], operation, tags[j], price, limits) {
           any way in puzzle.solutions { tags_in(way).size <= 2 }
         }
       }
@@ -59,7 +65,7 @@ proof fn near_prices_have_short_ways(puzzle: Puzzle) {
 }
 
 proof fn listed_way_is_as_short(puzzle: Puzzle, written: Expression) {
-  require is_solution(written, puzzle.tags, puzzle.price)
+  require is_solution(written, puzzle.tags, puzzle.limits, puzzle.price)
   claim any way in puzzle.solutions { tags_in(way).size == tags_in(written).size }
 
   if puzzle.solutions.first_where(way => is_rearrangement(way, written)) is some(way) {
