@@ -1,29 +1,33 @@
 // Draws the card that pupils see: a market stall, with the price on a sign and the tags on a line.
 import markup
-import ./drawing { center, grade_color, half_sheet_height, label, page_width, twine }
-import ./expression { Operation }
+import ./drawing { center, grade_color, half_sheet_height, label, line_height, page_width, twine }
 import ./grade { Grade }
+import ./limits { Limits }
 import ./puzzle { Puzzle }
-
-const rules =
-  "Use + − × ÷, and each tag at most once. Every step must make a whole number above zero."
+import ./report
 
 pub fn draw(puzzle: Puzzle) -> Text {
-  draw_question(puzzle.tags, puzzle.price, puzzle.grade(), puzzle.solutions.size)
+  draw_question(puzzle.tags, puzzle.limits, puzzle.price, puzzle.grade(), puzzle.solutions.size)
 }
 
 // This isn't given the solutions, so it can't show one.
-fn draw_question(tags: [Int], price: Int, grade: Grade, way_count: Int) -> Text {
+fn draw_question(tags: [Int], limits: Limits, price: Int, grade: Grade, way_count: Int) -> Text {
   color = grade_color(grade)
+
+  // Each limit has a line above the small print, and the stall closes up to make room for it.
+  sentences = report.number_limits(limits)
+  title_y = 112 - 8 * sentences.size
+  stall_lift = 15 * sentences.size
+  stars_y = 520 - line_height * sentences.size
   drawing.page("Make {price}", half_sheet_height, """
     {awning(color)}
-    {label("Make the asking price", center, 112, size: 32, room: 600)}
-    {price_sign(price, color)}
-    {hanging_tags(tags)}
-    {drawing.stars(grade, 105, 520)}
-    <text x="174" y="527" font-size="19" text-anchor="start">{hint(grade)}</text>
-    <text x="795" y="527" font-size="19" font-weight="bold" text-anchor="end">{challenge(way_count)}</text>
-    <text x="{center}" y="556" font-size="16" fill="#666">{rules}</text>
+    {label("Make the asking price", center, title_y, size: 32, room: 600)}
+    {price_sign(price, color, top: 150 - stall_lift)}
+    {hanging_tags(tags, top: 300 - stall_lift)}
+    {drawing.stars(grade, 105, stars_y)}
+    {hint(grade, limits, stars_y + 7)}
+    <text x="795" y="{stars_y + 7}" font-size="19" font-weight="bold" text-anchor="end">{challenge(way_count)}</text>
+    {drawing.lines(sentences, stars_y + 35)}<text x="{center}" y="556" font-size="16" fill="#666">{rules(limits)}</text>
     <text x="{center}" y="577" font-size="16" fill="#666">Rearranging a sum or a product doesn't make a new way.</text>
     """)
 }
@@ -34,9 +38,16 @@ table challenge(way_count: Int) -> Text {
   else => "Can you find all {way_count} ways?"
 }
 
-fn hint(grade: Grade) -> Text {
-  signs = Operation.all.first_items(grade).map(operation => operation.sign)
-  "It can be done with {signs.join(" ")}"
+fn rules(limits: Limits) -> Text {
+  "Use {report.signs(limits.ops.listed)}, and each tag at most once. Every step must make a whole number above zero."
+}
+
+fn hint(grade: Grade, limits: Limits, y: Int) -> Html {
+  enough = limits.ops.listed.filter(operation => Int(operation) < grade)
+  if enough.is_empty() { return "" }
+  """
+    <text x="174" y="{y}" font-size="19" text-anchor="start">It can be done with {report.signs(enough)}</text>
+    """
 }
 
 fn awning(color: Str) -> Html {
@@ -53,20 +64,20 @@ fn awning(color: Str) -> Html {
   Html.join(stripes)
 }
 
-fn price_sign(price: Int, color: Str) -> Html {
+fn price_sign(price: Int, color: Str, top: Int) -> Html {
   width = (drawing.text_width("{price}", 100) + 100).clamp(260, 740)
   left = center - width / 2
   """
-    <rect x="{left}" y="150" width="{width}" height="140" rx="22" fill="{color}"/>
-    <rect x="{left + 9}" y="159" width="{width - 18}" height="122" rx="14" fill="white"/>
-    {label("{price}", center, 220, size: 100, room: width - 60)}
+    <rect x="{left}" y="{top}" width="{width}" height="140" rx="22" fill="{color}"/>
+    <rect x="{left + 9}" y="{top + 9}" width="{width - 18}" height="122" rx="14" fill="white"/>
+    {label("{price}", center, top + 70, size: 100, room: width - 60)}
     """
 }
 
-fn hanging_tags(tags: [Int]) -> Html {
+fn hanging_tags(tags: [Int], top: Int) -> Html {
   var drawn: List<Html> = [
     """
-      <path d="M1 300Q{center} 350 {page_width - 1} 300" fill="none" stroke="{twine}" stroke-width="3"/>
+      <path d="M1 {top}Q{center} {top + 50} {page_width - 1} {top}" fill="none" stroke="{twine}" stroke-width="3"/>
 
       """,
   ]
@@ -74,7 +85,7 @@ fn hanging_tags(tags: [Int]) -> Html {
     x = center + (2 * at + 1 - tags.size) * 74
 
     // The line sags in a parabola, by 25 units at its middle.
-    knot = 325 - 25 * (x - center).pow(2) / center.pow(2)
+    knot = top + 25 - 25 * (x - center).pow(2) / center.pow(2)
     tilt = if at % 2 == 0 { 3 } else { -3 }
     drawn.push("""
       <g transform="translate({x} {knot}) rotate({tilt})">

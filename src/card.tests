@@ -1,4 +1,4 @@
-import ./helpers { shown, solved }
+import ./helpers { every_limit, shown, solved, with_ops, with_tables }
 import ./limits { no_limits }
 import ./puzzle { Tags }
 
@@ -51,7 +51,7 @@ test "every card of a hand has its own words, and no others" {
     drawn = draw(asked)
     expect drawn.contains("<title>Make {asked.price}</title>")
     expect shown(drawn).join(" | ")
-      == "Make the asking price | {asked.price} | {tags.map(tag => "{tag}").join(" | ")} | It can be done with {signs} | {ways} | {rules} | Rearranging a sum or a product doesn't make a new way."
+      == "Make the asking price | {asked.price} | {tags.map(tag => "{tag}").join(" | ")} | It can be done with {signs} | {ways} | Use + − × ÷, and each tag at most once. Every step must make a whole number above zero. | Rearranging a sum or a product doesn't make a new way."
   }
 }
 
@@ -60,4 +60,31 @@ test "a card has a filled star for each grade" {
   stars = draw(solved([3, 12], price)).lines().filter(line => line.contains("M0-13"))
   expect stars.size == 4
   expect stars.count(star => not star.contains(`fill="white"`)) == grade
+}
+
+test "a card states every limit, and names only the allowed signs" {
+  expect shown(draw(solved([3, 4, 5], 19, every_limit)))[5..] == [
+    "It can be done with + ×",
+    "There is just one way.",
+    "No number may be above 30.",
+    "Times tables: 2, 5, 10 (up to 12 times).",
+    "Use + ×, and each tag at most once. Every step must make a whole number above zero.",
+    "Rearranging a sum or a product doesn't make a new way.",
+  ]
+}
+
+test "a limit on the numbers adds just its own sentence" {
+  (limits, sentence) = each(
+    (Limits { up_to: 20 }, "No number may be above 20."),
+    (with_tables([7]), "Times tables: 7 (up to 12 times)."),
+  )
+  plain = shown(draw(solved([3, 12], 15)))
+  expect shown(draw(solved([3, 12], 15, limits))) == plain[..6] + [sentence] + plain[6..]
+}
+
+test "the hint has the allowed signs of its grade, and goes if there are none" {
+  limits = with_ops([:subtract, :divide])
+  expect shown(draw(solved([3, 12], 9, limits))).has("It can be done with −")
+  expect shown(draw(solved([3, 12], 4, limits))).has("It can be done with − ÷")
+  expect not draw(solved([3, 12], 12, limits)).contains("It can be done")
 }

@@ -6,6 +6,7 @@ import ./grade { Grade, all_grades }
 pub const page_width = 840
 pub const center = page_width / 2
 pub const half_sheet_height = 594
+pub const line_height = 22
 
 pub const ink = "#2b2a33"
 pub const manila = "#fbe7b8"
@@ -41,6 +42,19 @@ pub fn label(text: Str, x: Int, y: Int, size: Int, room: Int, color: Str = ink) 
     <text x="{x}" y="{y + fitted * 36 / 100}" font-size="{fitted}" font-weight="bold" fill="{color}">{text}</text>
 
     """
+}
+
+// Sentences down the middle of the page, one to a line. The first stands on `y`.
+pub fn lines(sentences: [Text], y: Int) -> Html {
+  var drawn = List<Html>()
+  for at, sentence in sentences {
+    drawn.push("""
+      <text x="{center}" y="{y + at * line_height}" font-size="17" font-weight="bold">{sentence}</text>
+
+      """)
+  }
+
+  Html.join(drawn)
 }
 
 // The outline of a luggage tag, hanging from the middle of its top edge.

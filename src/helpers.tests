@@ -12,6 +12,12 @@ pub fn solved(tags: Tags, price: Int, limits: Limits = no_limits) -> Puzzle {
 pub fn with_ops(ops: [Operation]) -> Limits { Limits { ops: Operations(ops) } }
 pub fn with_tables(tables: [Table]) -> Limits { Limits { tables: Tables(tables) } }
 
+pub const every_limit = Limits {
+  ops: Operations([:multiply, :add]),
+  up_to: 30,
+  tables: Tables([10, 2, 5]),
+}
+
 // The words that a picture shows, in the order in which they're drawn.
 pub fn shown(svg: Str) -> List<Text> {
   svg.split_text("</text>")

@@ -1,14 +1,15 @@
 // Draws the teacher's key: a tree for each solution, easiest first.
 import markup
-import ./drawing { center, grade_color, half_sheet_height, label, page_width }
+import ./drawing { center, grade_color, half_sheet_height, label, line_height, page_width }
 import ./grade { grade_of }
+import ./limits { Limits }
 import ./puzzle { Puzzle }
 import ./report
 import ./tree
 
 const sheet_height = 2 * half_sheet_height
 const margin = 24
-const header_height = 110
+const plain_header_height = 110
 const max_columns = 3
 const max_zoom = 1.4
 
@@ -23,6 +24,9 @@ pub fn draw(puzzle: Puzzle) -> Text {
   trees = puzzle.solutions.map(way => tree.draw(way, grade_color(grade_of(way))))
   widest = trees.map(each => each.width).max() else panic("a puzzle has a solution")
   tallest = trees.map(each => each.height).max() else panic("a puzzle has a solution")
+
+  sentences = stated(puzzle.limits)
+  header_height = plain_header_height + line_height * sentences.size
 
   // All the trees have one scale. They shrink by up to a quarter before a column is given up.
   usable_width = page_width - 2 * margin
@@ -40,7 +44,7 @@ pub fn draw(puzzle: Puzzle) -> Text {
   )
   tree_room = (F64(tallest) * zoom).round().to_int() else panic("the zoom is finite")
   panel_height = max(above_tree + tree_room + below_tree, one_row / rows)
-  tops = row_tops(rows, panel_height)
+  tops = row_tops(rows, panel_height, header_height)
 
   var panels = List<Html>()
   for at, drawn in trees {
@@ -57,13 +61,13 @@ pub fn draw(puzzle: Puzzle) -> Text {
   // The bottom margin stops at the end of a sheet, or it would print a blank one.
   bottom = tops[rows - 1] + panel_height
   height = max(min(bottom + margin, bottom.round_up(sheet_height)), half_sheet_height)
-  drawing.page("Key for {puzzle.price}", height, "{header(puzzle, color)}{panels}")
+  drawing.page("Key for {puzzle.price}", height, "{header(puzzle, sentences, color)}{panels}")
 }
 
 // Which sheet of A4 this far down is printed on, counting from 0.
 spec fn sheet_at(y: Int) -> Int { y / (297 * 4) }
 
-fn row_tops(rows: Size, row_height: Int) -> List<Int> {
+fn row_tops(rows: Size, row_height: Int, header_height: Size) -> List<Int> {
   require 1 <= row_height <= half_sheet_height
 
   // Every row has room of its own below the header, and is whole on one sheet.
@@ -84,14 +88,24 @@ fn row_tops(rows: Size, row_height: Int) -> List<Int> {
   tops
 }
 
-fn header(puzzle: Puzzle, color: Str) -> Html {
+// A sentence for each limit.
+fn stated(limits: Limits) -> List<Text> {
+  var sentences = report.number_limits(limits)
+  if limits.ops.is_limit() {
+    sentences.insert(0, "Use {report.signs(limits.ops.listed)} only.")
+  }
+
+  sentences
+}
+
+fn header(puzzle: Puzzle, sentences: [Text], color: Str) -> Html {
   title = "Key: {puzzle.price} from {report.tag_list(puzzle.tags, ", ")}"
   summary = "Grade {puzzle.grade()} · {report.way_count(puzzle)}, not counting rearrangements"
   """
     <rect width="{page_width}" height="14" fill="{color}"/>
     {label(title, center, 50, size: 30, room: page_width - 2 * margin)}
     <text x="{center}" y="92" font-size="17" fill="#666">{summary}</text>
-
+    {drawing.lines(sentences, 92 + line_height)}
     """
 }
 

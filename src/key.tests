@@ -1,4 +1,4 @@
-import ./helpers { shown, solved }
+import ./helpers { every_limit, shown, solved }
 
 test "a key shows each way as a tree, with its calculation below" {
   expect shown(draw(solved([2, 3, 7], 8))).join(" | ")
@@ -38,4 +38,17 @@ test "the bottom margin doesn't start a sheet of its own" {
   // The last row ends at 1,178.
   drawn = draw(solved([1, 3, 5], 2))
   expect drawn_tops(drawn) == [110, 466, 822] and drawn.contains(`viewBox="0 0 840 1188"`)
+}
+
+test "the heading states the limits, and one row still takes half a sheet" {
+  drawn = draw(solved([3, 4, 5], 19, every_limit))
+  expect shown(drawn)[..6] == [
+    "Key: 19 from 3, 4, 5",
+    "Grade 3 · 1 way, not counting rearrangements",
+    "Use + × only.",
+    "No number may be above 30.",
+    "Times tables: 2, 5, 10 (up to 12 times).",
+    "Way 1",
+  ]
+  expect drawn_tops(drawn) == [176] and drawn.contains(`viewBox="0 0 840 594"`)
 }

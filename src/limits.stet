@@ -15,10 +15,17 @@ pub fn Operations.new(chosen: [Operation]) -> Operations {
   Operations { listed: Operation.all.filter(operation => chosen.has(operation)) }
 }
 
+// Naming all four is no limit.
+pub fn Operations.is_limit(self) -> Bool { @listed.size < Operation.all.size }
+
 pub fn Tables.new(chosen: [Table]) -> Tables {
   var listed = chosen.sorted()
   listed.dedup()
   Tables { listed }
+}
+
+pub fn Tables.joined(self, separator: Str) -> Text {
+  @listed.map(known => "{known}").join(separator)
 }
 
 pub data Limits {
