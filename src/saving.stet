@@ -2,13 +2,25 @@
 import io
 import ./card
 import ./key
+import ./limits { Limits }
 import ./puzzle { Puzzle }
 import ./report
 
 // The name says which puzzle it is, so a folder can collect many runs without a card being
 // replaced by a different one, or ending up beside another's key.
 fn base_name(puzzle: Puzzle) -> Text {
-  "grade{puzzle.grade()}-{puzzle.price}-from-{report.tag_list(puzzle.tags, "-")}"
+  "grade{puzzle.grade()}-{puzzle.price}-from-{report.tag_list(puzzle.tags, "-")}{limits_suffix(puzzle.limits)}"
+}
+
+fn limits_suffix(limits: Limits) -> Text {
+  var suffix = ""
+  if limits.ops.is_limit() {
+    suffix.add("-ops-{limits.ops.listed.map(operation => operation.name[..1]).join("")}")
+  }
+
+  if limits.up_to is some(highest) { suffix.add("-upto-{highest}") }
+  if limits.tables is some(tables) { suffix.add("-tables-{tables.joined("-")}") }
+  suffix
 }
 
 fn file_in(folder: Path, name: Str) -> Path { "{folder}/{name}" }

@@ -1,0 +1,12 @@
+import ./helpers { every_limit, solved, with_ops, with_tables }
+
+test "a name has each limit that applies, after the tags" {
+  (limits, suffix) = each(
+    (with_ops([:divide, :multiply, :subtract, :add]), ""),
+    (with_ops([:divide, :subtract, :add]), "-ops-asd"),
+    (Limits { up_to: 20 }, "-upto-20"),
+    (with_tables([10, 2, 3, 4]), "-tables-2-3-4-10"),
+    (every_limit, "-ops-am-upto-30-tables-2-5-10"),
+  )
+  expect base_name(solved([3, 12], 15, limits)) == "grade1-15-from-3-12{suffix}"
+}
