@@ -3,7 +3,7 @@ import ./limits { Limits, Operations, Table, Tables, no_limits }
 import ./puzzle { Puzzle, Tags }
 import ./request { Request }
 
-pub const usual = Request {}.wishes()
+pub const usual = Request {}.wishes(no_limits)
 
 pub fn solved(tags: Tags, price: Int, limits: Limits = no_limits) -> Puzzle {
   puzzle.solve(tags, limits, price) else panic("it can't be made")

@@ -1,4 +1,5 @@
 // What a class knows: its operations, how far it counts, and its times tables.
+import cli
 import ./expression { Expression, Operation, TooLarge, is_true }
 import ./puzzle { Positive }
 
@@ -28,11 +29,58 @@ pub fn Tables.joined(self, separator: Str) -> Text {
   @listed.map(known => "{known}").join(separator)
 }
 
+pub Operations is Shown {
+  fn text(self) -> Text { @listed.map(operation => operation.name).join(",") }
+}
+
+pub Operations is FromText {
+  misfit = "has to list add, subtract, multiply or divide, as in add,subtract"
+
+  fn read(text: Str) -> Operations? {
+    var chosen = List<Operation>()
+    for item in text.split(',') { chosen.push(try Operation.from_name(item)) }
+    Operations(chosen)
+  }
+}
+
+pub Tables is Shown {
+  fn text(self) -> Text { @joined(",") }
+}
+
+pub Tables is FromText {
+  misfit = "has to list tables from 2 to 12, or rising ranges of them, as in 2-5,10"
+
+  fn read(text: Str) -> Tables? {
+    var chosen = List<Table>()
+    for item in text.split(',') {
+      (first, last) = item.cut('-')
+      low = try read_table(first)
+      high = try read_table(last else first)
+      if low > high { return none }
+      for known in low..=high { chosen.push(known) }
+    }
+
+    Tables(chosen)
+  }
+}
+
+fn read_table(text: Str) -> Table? { Table.of(try text.parse_digits(10)) }
+
 pub data Limits {
+  // only these operations, such as add,subtract
   ops: Operations = Operations(Operation.all),
+
+  // no tag, step or price may be above this. For a young class, try --ops add,subtract --up-to 20
   up_to: Positive? = none,
+
+  // × and ÷ only from these times tables, up to 12 times, such as 2-5,10.
+  // The 5 table allows 4 × 5, 20 ÷ 4 and 20 ÷ 5
   tables: Tables? = none,
 }
+  where tables is none or ops.listed.has(:multiply) or ops.listed.has(:divide),
+    "--tables needs multiply or divide in --ops"
+
+pub Limits is cli.Cli { ops as "--ops LIST", tables as "--tables LIST" }
 
 pub const no_limits = Limits {}
 

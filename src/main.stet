@@ -5,7 +5,7 @@ import random
 import system
 import ./dealing { HandSize, is_hand }
 import ./expression { TooLarge }
-import ./limits { no_limits }
+import ./limits { Limits, are_in_reach, is_in_reach, no_limits }
 import ./notice { Notice }
 import ./pack { are_different, is_in, keeps_up }
 import ./puzzle { Positive, Puzzle, Tags, max_tags }
@@ -20,10 +20,11 @@ claim never uses files except [io.make_folders, saving.save_key, saving.save_car
 
 // Makes puzzles in which a few numbered tags have to reach a price by +, −, × and ÷.
 type Command =
-  | solve(tags: Tags, Solve)      // print every really different way to make a price
-  | targets(tags: Tags, Request)  // list the prices that have few solutions, with their grades
+  | solve(tags: Tags, Solve, Limits)  // print every really different way to make a price
+  // list the prices that have few solutions, with their grades
+  | targets(tags: Tags, Request, Limits)
   // choose prices and save their cards and keys. With no tags, it deals some
-  | cards(tags: TagsOrNone, Cards, Request)
+  | cards(tags: TagsOrNone, Cards, Request, Limits)
 
 type TagsOrNone = List<Positive> where it.size <= max_tags, "give at most five tags"
 
@@ -50,22 +51,44 @@ const widening_hint = "Try other tags, a higher --max-ways or a wider range of p
 
 fn print(text: Str) { io.with_stdout(add => add(text)) }
 
-fn solve(tags: Tags, options: Solve) {
-  found = puzzle.solve(tags.sorted(), no_limits, options.price)
-    else fail NoPuzzle { message: "{options.price} can't be made from {report.tag_list(tags)}" }
+// Refuses a tag or a price that's above --up-to. `option` is the one that gave the price.
+fn check_reach(tags: [Int], price: Int?, option: Literal, limits: Limits) {
+  claim succeeds == (are_in_reach(tags, limits) and is_in_reach(price else 1, limits))
+
+  if not tags.all(tag => limits.reaches(tag)) {
+    fail cli.invalid("asking-price", "a tag is above --up-to")
+  }
+
+  if price is some(given) and not limits.reaches(given) {
+    fail cli.invalid("asking-price", "{option} is above --up-to")
+  }
+}
+
+fn solve(tags: Tags, options: Solve, limits: Limits) {
+  claim before report.solutions(found) { found.limits == limits }
+  claim before saving.save(_, card) { card.limits == limits }
+
+  check_reach(tags, options.price, "--price", limits)
+  found = puzzle.solve(tags.sorted(), limits, options.price) else {
+    ending = if limits == no_limits { "" } else { " within these limits" }
+    fail NoPuzzle { message: "{options.price} can't be made from {report.tag_list(tags)}{ending}" }
+  }
 
   if options.out is some(folder) { _ = saving.save(folder.path(), found) }
   print(report.solutions(found))
 }
 
-fn list_targets(tags: Tags, asked: Request) {
+fn list_targets(tags: Tags, asked: Request, limits: Limits) {
   claim before report.targets(listed) {
-    every each in listed { asked.allows(each.price) }
+    every each in listed { asked.allows(each.price) and each.limits == limits }
   }
 
-  claim before report.targets(listed) { has_every_target(listed, tags.sorted(), asked.wishes()) }
+  claim before report.targets(listed) {
+    has_every_target(listed, tags.sorted(), asked.wishes(limits))
+  }
 
-  found = targets.targets(tags.sorted(), asked.wishes())
+  check_reach(tags, asked.min_price, "--min-price", limits)
+  found = targets.targets(tags.sorted(), asked.wishes(limits))
   if found.is_empty() { fail NoPuzzle { message: "no price fits. {widening_hint}" } }
   print(report.targets(found))
 }
@@ -82,6 +105,7 @@ spec fn fits(card: Puzzle, tags: TagsOrNone, options: Cards, wishes: Wishes) -> 
 }
 
 fn choose_pack(tags: TagsOrNone, options: Cards, wishes: Wishes, seed: Int) -> List<Puzzle> {
+  proved require are_in_reach(tags, wishes.limits)
   claim if succeeds { are_different(result) and result.size <= options.count }
   claim if succeeds {
     every card in result { fits(card, tags, options, wishes) }
@@ -110,12 +134,12 @@ fn choose_pack(tags: TagsOrNone, options: Cards, wishes: Wishes, seed: Int) -> L
   pack.from_tags(tags.sorted(), wishes, options.count, edit rng)
 }
 
-fn make_cards(tags: TagsOrNone, options: Cards, asked: Request) {
-  claim before saving.save(_, card) { asked.allows(card.price) }
+fn make_cards(tags: TagsOrNone, options: Cards, asked: Request, limits: Limits) {
+  claim before saving.save(_, card) { asked.allows(card.price) and card.limits == limits }
 
   // The pack is chosen for the teacher's own request, and is only called short if it is.
   claim before choose_pack(given_tags, given_options, wishes, _) {
-    given_tags == tags and identical(given_options, options) and wishes == asked.wishes()
+    given_tags == tags and identical(given_options, options) and wishes == asked.wishes(limits)
   }
 
   claim if fails NoPuzzle(_) {
@@ -129,8 +153,9 @@ fn make_cards(tags: TagsOrNone, options: Cards, asked: Request) {
     }
   }
 
+  check_reach(tags, asked.min_price, "--min-price", limits)
   seed = options.seed else Random.below(1_000_000)
-  chosen = choose_pack(tags, options, asked.wishes(), seed)
+  chosen = choose_pack(tags, options, asked.wishes(limits), seed)
   if chosen.size < options.count {
     shortfall = "found {chosen.size} of {options.count.with_noun("card", "cards")}"
     hint = if chosen.is_empty() { widening_hint } else { "{widening_hint}, or a lower --count" }
@@ -144,9 +169,9 @@ fn make_cards(tags: TagsOrNone, options: Cards, asked: Request) {
 
 fn run(command: Command) {
   match command {
-    :solve(tags, options) => solve(tags, options)
-    :targets(tags, asked) => list_targets(tags, asked)
-    :cards(tags, options, asked) => make_cards(tags, options, asked)
+    :solve(tags, options, limits) => solve(tags, options, limits)
+    :targets(tags, asked, limits) => list_targets(tags, asked, limits)
+    :cards(tags, options, asked, limits) => make_cards(tags, options, asked, limits)
   }
 }
 
@@ -155,16 +180,22 @@ fn report_error(exit_code: u8, message: Str) -> u8 {
 }
 
 fn main() -> u8 {
-  // Prices are chosen for the request just as it was read.
-  claim before list_targets(tags, asked) {
+  // Each command gets the request and the limits just as they were read.
+  claim before solve(tags, options, limits) {
     any cli.read<Command>(_, _, _, _, _) returned given {
-      identical(given, Command.targets(tags, asked))
+      identical(given, Command.solve(tags, options, limits))
     }
   }
 
-  claim before make_cards(tags, options, asked) {
+  claim before list_targets(tags, asked, limits) {
     any cli.read<Command>(_, _, _, _, _) returned given {
-      identical(given, Command.cards(tags, options, asked))
+      identical(given, Command.targets(tags, asked, limits))
+    }
+  }
+
+  claim before make_cards(tags, options, asked, limits) {
+    any cli.read<Command>(_, _, _, _, _) returned given {
+      identical(given, Command.cards(tags, options, asked, limits))
     }
   }
 

@@ -1,9 +1,10 @@
 // These tests run the real main on a simulated machine.
 import server/scenarios {
-  CommandResult, check_concurrent, power_loss, read_file, run_command, start_command, write_file,
+  CommandResult, check_concurrent, main_host, power_loss, read_file, run_command, start_command,
+  write_file,
 }
 import ./card
-import ./helpers { solved }
+import ./helpers { every_limit, solved }
 import ./key
 
 fn with_tool(scene: fn()) { scenarios.run(main, autostart: false, scene) }
@@ -225,6 +226,137 @@ test "cards uses prices with as many ways as the request allows" with scenarios 
       == CommandResult { stdout: expected }
     expect run_command("cards -g 2 --min-price 55 --max-price 55 --max-ways 4 -n 3 -o week")
       == refusal(1, "found 2 of 3 cards, so nothing was saved. {widening_hint}, or a lower --count")
+  })
+}
+
+test "solve counts only the ways within the limits" with scenarios {
+  (arguments, expected) = each(
+    (
+      "4 5 7 12 --price 23 --ops add,subtract",
+      "23 from 4 5 7 12: 1 way, grade 1\n  grade 1  4 + 7 + 12\n",
+    ),
+    ("2 5 7 --price 10 --ops multiply,add", "10 from 2 5 7: 1 way, grade 3\n  grade 3  2 × 5\n"),
+    ("4 8 10 --price 5 --up-to 20", "5 from 4 8 10: 1 way, grade 4\n  grade 4  10 ÷ (8 ÷ 4)\n"),
+    ("20 --price 20 --up-to 20", "20 from 20: 1 way, grade 1\n  grade 1  20\n"),
+  )
+  with_tool(() => {
+    expect run_command("solve {arguments}") == CommandResult { stdout: expected }
+  })
+}
+
+test "solve keeps to the tables, however they're listed" with scenarios {
+  expected = """
+    24 from 2 3 4 6: 9 ways, grade 3
+      grade 3  2 × 4 × 3
+      grade 3  (2 + 6) × 3
+      grade 3  2 + 4 + 3 × 6
+      grade 3  2 × 6 + 3 × 4
+      grade 3  3 × (4 − 2 + 6)
+      grade 3  2 × 4 × (6 − 3)
+      grade 3  (2 × 6 − 4) × 3
+      grade 3  (2 + 4) × 3 + 6
+      grade 4  3 × (4 ÷ 2 + 6)
+
+    """
+  tables = each("2-3,10", "10,3,2", "3-3,10,2-3,10")
+  with_tool(() => {
+    expect run_command("solve 2 3 4 6 --price 24 --tables {tables}")
+      == CommandResult { stdout: expected }
+  })
+}
+
+test "solve says when there's no answer within the limits" with scenarios {
+  with_tool(() => {
+    expect run_command("solve 3 8 20 25 --price 70 --up-to 100")
+      == refusal(1, "70 can't be made from 3 8 20 25 within these limits")
+    for limit in ["--ops add", "--tables 2-12"] {
+      expect run_command("solve 2 13 -p 26 {limit}")
+        == refusal(1, "26 can't be made from 2 13 within these limits")
+    }
+
+    expect run_command("solve 2 4 -p 7 --ops divide,multiply,subtract,add,add")
+      == refusal(1, "7 can't be made from 2 4")
+  })
+}
+
+test "targets keeps the limits, and starts from 1 for a class that counts to 10" with scenarios {
+  with_tool(() => {
+    expect run_command("targets 2 4 9 --ops add,subtract --up-to 10")
+      == listing(["    3      2     1  9 − 4 − 2"])
+  })
+}
+
+test "cards saves puzzles that keep the limits, under names that have them" with scenarios {
+  expected = """
+    price  grade  ways  tags   file
+       12      1     1  3 4 5  grade1-12-from-3-4-5-ops-am-upto-30-tables-2-5-10.card.svg
+       19      3     1  3 4 5  grade3-19-from-3-4-5-ops-am-upto-30-tables-2-5-10.card.svg
+       23      3     1  3 4 5  grade3-23-from-3-4-5-ops-am-upto-30-tables-2-5-10.card.svg
+    seed 1
+
+    """
+  with_tool(() => {
+    options = "--tables 10,2,5 --up-to 30 --ops multiply,add -n 3 --seed 1 -o week"
+    expect run_command("cards 3 4 5 {options}") == CommandResult { stdout: expected }
+    name = "week/grade3-19-from-3-4-5-ops-am-upto-30-tables-2-5-10"
+    expect read_file("{name}.card.svg") == card.draw(solved([3, 4, 5], 19, every_limit))
+    expect read_file("{name}.key.svg") == key.draw(solved([3, 4, 5], 19, every_limit))
+  })
+}
+
+test "a wrong limit is refused by name, and nothing is saved" with scenarios {
+  command = each("solve 2 3 7 -p 12 -o week", "targets 2 3 7", "cards 2 3 7 -n 1 -o week")
+  wrong = [
+    ("--ops", ["", ",", "add,", ",add", "add,,divide", "plus", "Add", "add-divide"]),
+    ("--tables", ["", "2,", "2,,3", "1", "13", "1-5", "2-13", "5-2", "2-", "-5", "2-3-4", "two"]),
+    ("--tables", ["2 --ops add,subtract", "99999999999999999999"]),
+    ("--up-to", ["", "0", "-1", "6"]),
+  ]
+  with_tool(() => {
+    for (option, values) in wrong {
+      for value in values {
+        refused = run_command("{command} {option}={value}")
+        expect refused.exit_code == 2 and refused.stdout == "" and refused.stderr.contains(option)
+      }
+    }
+
+    main_host().edit_disk(disk => { expect disk.files.is_empty() })
+  })
+}
+
+test "a given tag or price can't be above --up-to, but --max-price can" with scenarios {
+  with_tool(() => {
+    expect run_command("targets 3 8 25 --up-to 20")
+      == refusal(2, "a tag is above --up-to (see --help)")
+    expect run_command("solve 3 7 -p 21 --up-to 20")
+      == refusal(2, "--price is above --up-to (see --help)")
+    for command in ["targets 2 3 7", "cards -o week"] {
+      expect run_command("{command} --min-price 21 --up-to 20")
+        == refusal(2, "--min-price is above --up-to (see --help)")
+    }
+
+    expect run_command("targets 2 3 7 --min-price 20 --max-price 99 --up-to 20")
+      == listing(["   20      3     1  2 × (3 + 7)"])
+  })
+}
+
+test "limits that leave no puzzle aren't a wrong argument" with scenarios {
+  with_tool(() => {
+    expect run_command("targets 2 3 7 --ops add --grade 3")
+      == refusal(1, "no price fits. {widening_hint}")
+    for options in ["--up-to 1", "--up-to 4", "--ops add,subtract --grade 3"] {
+      expect run_command("cards {options} -o week")
+        == refusal(1, "found 0 of 5 cards, so nothing was saved. {widening_hint}")
+    }
+  })
+}
+
+test "the help explains the limits, with an example for a young class" with scenarios {
+  command = each("solve", "targets", "cards")
+  with_tool(() => {
+    help = run_command("{command} --help").stdout
+    expect ["--ops LIST", "--up-to N", "--tables LIST"].all(option => help.contains(option))
+    expect help.contains("For a young class, try --ops add,subtract --up-to 20")
   })
 }
 

@@ -195,10 +195,12 @@ test "up to four tags agree with the model under any limits" (
   set_time_limit(120s)
   tags: Tags = hand.map(tag => Int(tag))
   highest = tags.max() else panic("a hand has a tag")
+  ops = Operation.all.filter(operation => banned != operation and also_banned != operation)
+  can_have_tables = ops.has(:multiply) or ops.has(:divide)  // Otherwise they're refused.
   expect_same_as_model(tags, Class {
-    ops: Operation.all.filter(operation => banned != operation and also_banned != operation),
+    ops,
     up_to: headroom.map(extra => Positive(highest + extra)),
-    tables: if tables.is_empty() { none } else { tables },
+    tables: if can_have_tables and not tables.is_empty() { tables } else { none },
   })
 }
 

@@ -1,6 +1,6 @@
 import random
 import ./helpers { solved, usual, with_ops }
-import ./limits { Limits }
+import ./limits { Limits, no_limits }
 import ./puzzle { Positive }
 
 fn grades(pack: [Puzzle]) -> List<Int> { pack.map(each => Int(each.grade())) }
@@ -75,7 +75,7 @@ test "every card is different, and fits the wishes" (
   var rng = random.new(seed)
   pack = from_deals(
     size,
-    Wishes { min_price: 4, max_price: 60, max_ways, grade },
+    Wishes { min_price: 4, max_price: 60, max_ways, grade, limits: no_limits },
     count,
     edit rng,
     () => {},

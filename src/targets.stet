@@ -3,7 +3,7 @@ part proofs/targets
 
 import ./expression { Expression, Operation, is_true }
 import ./grade { Grade, step_count }
-import ./limits { Limits, are_in_reach, is_known, no_limits }
+import ./limits { Limits, are_in_reach, is_known }
 import ./puzzle { Positive, Puzzle, Tags, is_solution, ways_and_grade_are_fixed }
 import ./rearrangement { is_rearrangement, rearranging_keeps_the_tags }
 import ./search { tags_in }
@@ -14,7 +14,7 @@ pub data Wishes {
   max_price: Positive,
   max_ways: Positive,
   grade: Grade?,
-  limits: Limits = no_limits,
+  limits: Limits,
 } where min_price <= max_price
 
 pub spec fn is_wished_for(puzzle: Puzzle, wishes: Wishes) -> Bool {

@@ -1,6 +1,13 @@
 import ./helpers { with_ops, with_tables }
+import ./limits { no_limits }
 
-const any_price = Wishes { min_price: 1, max_price: Int.max_value(), max_ways: 3, grade: none }
+const any_price = Wishes {
+  min_price: 1,
+  max_price: Int.max_value(),
+  max_ways: 3,
+  grade: none,
+  limits: no_limits,
+}
 
 fn prices(tags: Tags, wishes: Wishes) -> List<Int> { targets(tags, wishes).map(each => each.price) }
 
