@@ -2,9 +2,9 @@
 part proofs/dealing
 
 import random { Rng }
-import ./expression { Expression, is_legal }
-import ./grade { Grade, all_grades, needs_only }
-import ./limits { are_in_reach }
+import ./expression { Expression, Operation, is_legal }
+import ./grade { Grade, all_grades, grade_of, needs_only }
+import ./limits { Limits, are_in_reach, keeps_limits }
 import ./puzzle { Positive, Puzzle, max_tags }
 import ./search { is_drawn_from, tags_in }
 import ./targets { Wishes, is_target, targets }
@@ -108,6 +108,7 @@ pub fn Dealer.deal(edit self, grade: Grade, edit rng: Rng, before_solving: fn())
 
   claim if succeeds and result is none { identical(@dealt, old @dealt) and @has_run_out(grade) }
 
+  if is_ruled_out(grade, @wishes) { return none }
   rng.shuffle(edit @hands)
   for at, hand in @hands {
     invariant every earlier in @hands[..at] {
@@ -159,6 +160,17 @@ fn Dealer.unused_in(self, hand: [Int]) -> List<Puzzle> {
   }
 
   found.filter(each => not @dealt.has((each.tags, each.price)))
+}
+
+// A card needs its grade's own operation, so there's no use solving hands if that isn't allowed.
+fn is_ruled_out(grade: Grade, wishes: Wishes) -> Bool {
+  claim every possible: Puzzle {
+    if result and is_target(possible, wishes) { possible.grade() != grade }
+  } by {
+    hardest_operation_is_allowed(possible.solutions[0], possible.limits)
+  }
+
+  not wishes.limits.ops.listed.has(Operation.all[grade - 1])
 }
 
 // With only + and −, a hand can't make more than its total. This is far quicker than solving it.

@@ -1,5 +1,5 @@
 import random
-import ./helpers { usual }
+import ./helpers { usual, with_ops }
 import ./limits { Limits }
 
 test "hands are made from 2 to 12, 15, 20 and 25" {
@@ -35,4 +35,12 @@ test "only the tags within the highest number are dealt, and all of those are" {
   (up_to, tags) = each((2, 0), (3, 2), (14, 11), (15, 12), (24, 13), (25, 14))
   dealer = Dealer(2, Wishes { ..usual, limits: Limits { up_to } })
   expect Set.of(dealer.hands.join([])) == Set.of(deck[..tags])
+}
+
+test "no hand is solved for a grade whose operation isn't allowed" {
+  var rng = random.new(1), solved_hands = 0
+  var dealer = Dealer(4, Wishes { ..usual, limits: with_ops([:subtract, :divide]) })
+  expect dealer.deal(each(1, 3), edit rng, () => { solved_hands += 1 }) is none
+  expect solved_hands == 0
+  expect dealer.deal(each(2, 4), edit rng, () => {}) is not none
 }

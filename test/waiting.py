@@ -3,6 +3,7 @@
 import os
 import select
 import subprocess
+from itertools import combinations
 
 NOTICE = "asking-price: few hands fit, so this may take a minute or two\n"
 
@@ -30,6 +31,19 @@ for size in 3, 4, 5:
 
 for options in "", "--deal 2", "--deal 3", "--deal 5 --min-price 100":
     assert deal(options, 10).stderr == "", options
+
+# Five cards of four tags, under every choice of operations. Some of these have no pack.
+for count in 1, 2, 3, 4:
+    for ops in combinations(["add", "subtract", "multiply", "divide"], count):
+        limits = ["", "--up-to 5", "--up-to 12", "--up-to 1000000"]
+        if "multiply" in ops or "divide" in ops:
+            limits += ["--tables 11", "--tables 2-12", "--tables 7 --up-to 25"]
+        for limit in limits:
+            ended = deal(f"--ops {','.join(ops)} {limit}", 10)
+            assert ended.returncode == (1 if "nothing was saved" in ended.stderr else 0)
+
+young = deal("--deal 5 --ops add,subtract --up-to 50", 10)
+assert (young.returncode, young.stderr) == (0, "")
 
 for options in "--grade 1 --max-ways 1", "--max-price 9", "--count 2000":
     check_says_it_is_slow(f"--deal 5 {options}")

@@ -1,5 +1,15 @@
-// Proves that a price of grade 1 or 2 is at most the total of its tags.
+// Proves that the hands and the grades that are passed over have no card.
 part of dealing
+
+proof fn hardest_operation_is_allowed(way: Expression, limits: Limits) {
+  require keeps_limits(way, limits)
+  claim way is :tag(_) or limits.ops.listed.has(Operation.all[grade_of(way) - 1])
+
+  if way is :step(_, left, right, _) {
+    hardest_operation_is_allowed(left.value, limits)
+    hardest_operation_is_allowed(right.value, limits)
+  }
+}
 
 proof fn low_grades_stay_within_total(puzzle: Puzzle) {
   claim if puzzle.grade() <= 2 { puzzle.price <= puzzle.tags.sum() }
