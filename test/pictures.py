@@ -6,6 +6,7 @@ import math
 import os
 import re
 import subprocess
+import tempfile
 import xml.etree.ElementTree as ElementTree
 from collections import Counter, namedtuple
 from fractions import Fraction
@@ -58,6 +59,41 @@ def read_text(text):
 
 def grade_of(way):
     return 1 if isinstance(way, int) else max(grade_of(way[0]), GRADES[way[1]], grade_of(way[2]))
+
+
+Rules = namedtuple("Rules", "signs highest tables")
+
+
+# The limits as a pupil reads them from the card.
+def read_rules(card):
+    text = "\n".join(words(card))
+    signs = re.search(r"^Use (.+), and each tag", text, re.M)[1].split()
+    highest = re.search(r"^No number may be above (\d+)\.$", text, re.M)
+    tables = re.search(r"^Times tables: (.+) \(up to 12 times\)\.$", text, re.M)
+    return Rules(signs, highest and int(highest[1]), tables and [*map(int, tables[1].split(", "))])
+
+
+def rules_as_heading(rules):
+    if len(rules.signs) < 4:
+        yield f"Use {' '.join(rules.signs)} only."
+    if rules.highest:
+        yield f"No number may be above {rules.highest}."
+    if rules.tables:
+        yield f"Times tables: {', '.join(map(str, rules.tables))} (up to 12 times)."
+
+
+# Returns what the way comes to.
+def check_keeps_rules(way, rules):
+    value = way
+    if not isinstance(way, int):
+        left, sign, right = check_keeps_rules(way[0], rules), way[1], check_keeps_rules(way[2], rules)
+        value = OPERATIONS[sign](left, right)
+        assert sign in rules.signs, f"the card doesn't allow {sign}"
+        if rules.tables and sign in "×÷":
+            facts = [{table, times} for table in rules.tables for times in range(1, 13)]
+            assert {left if sign == "×" else value, right} in facts, f"{way} isn't in the tables"
+    assert not rules.highest or value <= rules.highest, f"{way} is too high"
+    return value
 
 
 def stars(parent):
@@ -190,33 +226,38 @@ def check_card_layout(card, tags):
 
 
 # Returns the grade of the panel's way.
-def check_panel(panel, number, printed, tags, price):
+def check_panel(panel, number, printed, tags, price, rules):
     [tree] = panel.findall(SVG + "g[@class='tree']")
     way = read_tree(tree, tags, price)
     _, grade, text = printed.split(None, 2)
     assert words(panel) == [f"Way {number}", f"{text} = {price}"]
     assert way == read_text(text), f"the tree isn't {text}"
+    check_keeps_rules(way, rules)
     assert int(grade) == grade_of(way), printed
     check_stars(panel, grade_of(way))
     return grade_of(way)
 
 
-def check_puzzle(tags, price):
-    folder = f"out-{price}-from-{'-'.join(map(str, tags))}"
+def check_puzzle(tags, price, limits="", rules=Rules([*OPERATIONS], None, None)):
+    folder = tempfile.mkdtemp(dir=".")
     command = [os.environ["PROGRAM"], "solve", *map(str, tags), "-p", str(price), "-o", folder]
-    ways = subprocess.check_output(command, encoding="utf-8").splitlines()[1:]
+    ways = subprocess.check_output(command + limits.split(), encoding="utf-8").splitlines()[1:]
     [card], [key] = glob.glob(f"{folder}/*.card.svg"), glob.glob(f"{folder}/*.key.svg")
     card, key = ElementTree.parse(card).getroot(), ElementTree.parse(key).getroot()
     assert card.tag == key.tag == SVG + "svg"
+    assert read_rules(card) == rules
     panels = key.findall(SVG + "g")
     assert len(panels) == len(ways) > 0
-    grades = [check_panel(panels[at], at + 1, way, tags, price) for at, way in enumerate(ways)]
+    grades = [
+        check_panel(panels[at], at + 1, way, tags, price, rules) for at, way in enumerate(ways)
+    ]
     assert grades == sorted(grades)
 
     count = "1 way" if len(ways) == 1 else f"{len(ways):,} ways"
     assert words(key) == [
         f"Key: {price} from {', '.join(map(str, tags))}",
         f"Grade {grades[0]} · {count}, not counting rearrangements",
+        *rules_as_heading(rules),
     ]
     check_stars(card, grades[0])
     check_card_layout(card, tags)
@@ -242,3 +283,16 @@ check_puzzle([2**63 - 1], 2**63 - 1)
 # These have from one way to eight, so that the last row is of every length.
 for price in 36, 22, 33, 16, 18, 19, 13, 17:
     check_puzzle([2, 3, 4, 7], price)
+
+# Each limit alone, with one row of trees and with several sheets of them.
+for tags, price in ([2, 3, 7], 8), ([2, 3, 4, 6], 24), ([1, 2, 3, 4, 6], 6):
+    check_puzzle(tags, price, "--ops multiply,subtract", Rules(["−", "×"], None, None))
+    check_puzzle(tags, price, "--up-to 24", Rules([*OPERATIONS], 24, None))
+    check_puzzle(tags, price, "--tables 2-3,10", Rules([*OPERATIONS], None, [2, 3, 10]))
+
+check_puzzle([3, 12], 12, "--ops divide", Rules(["÷"], None, None))  # No hint
+
+# Every limit at its longest. The last of these has the longest file names too.
+longest = f"--ops add,multiply,divide --up-to {2**63 - 1} --tables 2-12"
+for tags, price in ([7], 7), ([2, 3, 7, 8, 25], 81), ([1, 2, 3, 4, 6], 6), ([10**18] * 5, 5 * 10**18):
+    check_puzzle(tags, price, longest, Rules(["+", "×", "÷"], 2**63 - 1, [*range(2, 13)]))
