@@ -21,6 +21,30 @@ If you give both ends, they're taken as given, and refused if they cross.
 
 If few hands fit, it rules out every one before it gives up, which can take a minute or two with `--deal 5`. A deal that's still going after two seconds says so, once, on standard error.
 
+## Fit the puzzles to a class
+
+For a young class that adds and subtracts up to 20:
+
+    ./asking-price cards --ops add,subtract --up-to 20 --out week
+
+`cards`, `targets` and `solve` take three limits, alone or together. Order and repeats in a list don't matter.
+
+| Limit | What it allows |
+|-|-|
+| `--ops add,subtract` | Only these operations, from `add`, `subtract`, `multiply` and `divide`. Naming all four is no limit. |
+| `--up-to 20` | No tag, step result or price above 20. Higher tags aren't dealt. With no `--min-price`, an `--up-to` of 10 or less makes the lowest price 1. |
+| `--tables 2-5,10` | A multiplication needs one of its numbers in the list, and the other at most 12. A division has to undo one of those, so the 5 table allows `20 ÷ 4` and `20 ÷ 5`. Tables run from 2 to 12. |
+
+The limits become the puzzle's rules, and are printed on its card and key. An answer that breaks one isn't a solution, so the number of ways, the grade and "one step away" all go by the solutions that keep them. A way counts if any arrangement of it does:
+
+    $ ./asking-price solve 4 8 10 --price 5 --up-to 20
+    5 from 4 8 10: 1 way, grade 4
+      grade 4  10 ÷ (8 ÷ 4)
+
+Grades keep their numbers, so with `--ops add,multiply`, needing × is still grade 3. A file's name has the limits after the tags, as in `grade3-19-from-3-4-5-ops-am-upto-30-tables-2-5-10.card.svg`.
+
+A tag, `--price` or `--min-price` above `--up-to` is refused, and so is `--tables` when neither × nor ÷ is allowed.
+
 ## See what some tags can make
 
     $ ./asking-price targets 2 3 7 --min-price 8 --max-price 13
@@ -39,7 +63,7 @@ If few hands fit, it rules out every one before it gives up, which can take a mi
 
 Add `--out FOLDER` to save its card and key.
 
-Every command refuses tags if any step with them would pass 2⁶³ − 1, even a step that has nothing to do with the price. Five tags up to 6,200 always fit.
+Every command refuses tags if any step with them would pass 2⁶³ − 1, even a step that has nothing to do with the price. A step that a limit rules out doesn't count, so with `--up-to` this never happens. Five tags up to 6,200 always fit.
 
 ## Print them
 
@@ -60,6 +84,10 @@ The exit code is 1 if there's no such puzzle, 2 for a wrong argument, and 3 if t
 
 ## What's proved
 
+**Limits**
+- No tag of a puzzle, and no step or price of a solution that's found, breaks the puzzle's limits. Every puzzle that's printed or saved has the limits that were read from the command line. That its card prints those limits is only tested.
+- Below, a solution is one that keeps the limits, and so is a step. So a pupil who keeps them never finds a way that's been missed, or one of a lower grade.
+
 **Solutions**
 - Every solution that's found makes the price, uses each tag at most once, and comes to a positive whole number at every step.
 - No way is missed: any solution that a pupil can write is a rearrangement of one that's listed. A price that "can't be made" really can't.
@@ -70,13 +98,13 @@ The exit code is 1 if there's no such puzzle, 2 for a wrong argument, and 3 if t
 - The defaults give way just as described above. Every price that `targets` lists or `cards` saves is within each end that was given.
 
 **Targets**
-- A list of targets has every price that fits the request, once, and no other. A price fits if it has the range, the number of ways and the grade that were asked for, and isn't on a tag or one step away. With just two tags, one step is allowed.
+- A list of targets has every price that fits the request, once, and no other. A price fits if, within the limits, it has the range, the number of ways and the grade that were asked for, and isn't on a tag or one step away. With just two tags, one step is allowed.
 
 **Packs**
 - Every card's price fits the request. No two cards are the same puzzle, and there are never more than were asked for.
 - With given tags, every card has those tags, and a pack is only short if it already has every price that fits. No grade is two cards behind another, unless it has no price left.
 - With dealt tags, each card has the right number of tags from the deck, with no repeats. A pack is only short if it already has every puzzle that fits, from any hand. No grade is two cards behind another, unless no hand has a price left for it.
-- All of that is for the request as it was read from the command line, and `cards` only says that it found too few if the pack really is short.
+- All of that is for the request and the limits as they were read from the command line, and `cards` only says that it found too few if the pack really is short.
 
 **Keys**
 - The places that are worked out for a key's rows don't overlap, and each is whole on one sheet of A4. That the ways are drawn in those places is only tested.
@@ -87,16 +115,16 @@ The exit code is 1 if there's no such puzzle, 2 for a wrong argument, and 3 if t
 
 ## Where the proofs stop
 
-- They cover calls that finish and succeed. Overflow is checked at run time: tags are refused if any step with them would pass 2⁶³ − 1. That no other tags are refused, and that five up to 6,200 fit, is only tested.
-- "Rearrangement" means what `src/rearrangement.stet` defines: the same terms of a sum or a product, in any order and bracketing. The code that merges ways is written separately, and proved to agree with it. That the definition is the right one is tested: an independent model has to find the same ways, with the same grades, for every price that its test hands can make.
-- They're about puzzles as data. Reading the command line into a request, and turning a puzzle into text, pictures and file names, are only tested.
+- They cover calls that finish and succeed. Overflow is checked at run time: tags are refused if any step that the limits allow would pass 2⁶³ − 1. That no other tags are refused, and that five up to 6,200 fit, is only tested.
+- "Rearrangement" means what `src/rearrangement.stet` defines: the same terms of a sum or a product, in any order and bracketing. The code that merges ways is written separately, and proved to agree with it. That the definition is the right one is tested: an independent model has to find the same ways, with the same grades, for every price that its test hands can make, with and without limits.
+- They're about puzzles as data. Reading the command line into a request and limits, and turning a puzzle into text, pictures and file names, are only tested.
 
 ## What's only tested
 
 - Which numbers are in the deck, that hands vary from card to card, and that a seed repeats a pack.
-- That ordinary deals take at most ten seconds, that slow ones say so within five, and that quick ones are silent.
+- That ordinary deals take at most ten seconds, that slow ones say so within five, and that quick ones are silent. The ordinary ones include five cards of four tags under a range of limits, and `--deal 5 --ops add,subtract --up-to 50`.
 - That ways, targets and packs go from easy to hard, and that each way is shown in the arrangement that reads best.
 - The options, the exit codes and the printed text, and that a written way reads back as the same steps.
-- A card's stars and all of its words, at every grade and for different numbers of ways, so that it gives no answer away. For sample puzzles, a script checks that the sign, tags, stars and words stay on the card and clear of each other.
-- Keys, for sample puzzles with from one way to hundreds. A script follows each tree's lines, redoes its arithmetic, and compares it with the way written under it and with the panel's stars. It checks that trees stay inside their panels, that each panel is whole on one sheet, and that no sheet is blank. Widths of text are estimated, since the viewer chooses the font.
+- A card's stars and all of its words, at every grade and for different numbers of ways, so that it gives no answer away. For sample puzzles, a script checks that the sign, tags, stars and words stay on the card and clear of each other, even with every limit at its longest.
+- Keys, for sample puzzles with from one way to hundreds. A script follows each tree's lines, redoes its arithmetic, and compares it with the way written under it and with the panel's stars. It reads the limits off the card, and checks the key's heading and every step against them. It checks that trees stay inside their panels, that each panel is whole on one sheet, and that no sheet is blank. Widths of text are estimated, since the viewer chooses the font.
 - That a crash, a failing disk or a power cut leaves no card without its whole key. These are simulated.

@@ -19,6 +19,7 @@ claim before saving.save_card(folder, asked) { saving.save_key(folder, asked) re
 claim never uses files except [io.make_folders, saving.save_key, saving.save_card]
 
 // Makes puzzles in which a few numbered tags have to reach a price by +, −, × and ÷.
+// Every command takes --ops, --up-to and --tables, to fit the puzzles to what a class knows.
 type Command =
   | solve(tags: Tags, Solve, Limits)  // print every really different way to make a price
   // list the prices that have few solutions, with their grades
