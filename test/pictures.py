@@ -86,7 +86,8 @@ def rules_as_heading(rules):
 def check_keeps_rules(way, rules):
     value = way
     if not isinstance(way, int):
-        left, sign, right = check_keeps_rules(way[0], rules), way[1], check_keeps_rules(way[2], rules)
+        left, right = check_keeps_rules(way[0], rules), check_keeps_rules(way[2], rules)
+        sign = way[1]
         value = OPERATIONS[sign](left, right)
         assert sign in rules.signs, f"the card doesn't allow {sign}"
         if rules.tables and sign in "×÷":
@@ -294,5 +295,6 @@ check_puzzle([3, 12], 12, "--ops divide", Rules(["÷"], None, None))  # No hint
 
 # Every limit at its longest. The last of these has the longest file names too.
 longest = f"--ops add,multiply,divide --up-to {2**63 - 1} --tables 2-12"
-for tags, price in ([7], 7), ([2, 3, 7, 8, 25], 81), ([1, 2, 3, 4, 6], 6), ([10**18] * 5, 5 * 10**18):
+huge = [10**18] * 5
+for tags, price in ([7], 7), ([2, 3, 7, 8, 25], 81), ([1, 2, 3, 4, 6], 6), (huge, sum(huge)):
     check_puzzle(tags, price, longest, Rules(["+", "×", "÷"], 2**63 - 1, [*range(2, 13)]))
