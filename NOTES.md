@@ -1,7 +1,7 @@
 # Notes
 
 ## Open questions
-None.
+- What should `--clue` put on a card whose easiest way is a single step, as on every card that `cards` makes from two tags? "Start with 3 + 12." is the whole answer to 15, which rule 7 forbids. For now that card has no clue.
 
 ## Rules that must always hold
 1. Every answer on a key really makes the price, and uses each tag at most once.
@@ -15,6 +15,8 @@ None.
 9. A pack is only short or uneven when no card that fits the teacher's request and limits is left.
 10. A printed key shows every way, each whole on one sheet.
 11. Every step on a key keeps the limits printed on its card.
+12. A clue is a step of the easiest way on that card's key, so a pupil who follows it can reach the price within the card's limits.
+13. Asking for clues never changes which puzzles a seed gives.
 
 ## Other rules
 - Differences and quotients count as parts of sums and products. So `9 − (5 − 2)`, `9 + 2 − 5` and `9 − 5 + 2` are one solution, and so are `12 ÷ (6 ÷ 3)` and `12 × 3 ÷ 6`. But `2 + 2` and `2 × 2` are two, as are `7 × 1` and `7 ÷ 1`.
@@ -31,7 +33,10 @@ None.
 - In a pack, the grades take turns, and the others fill in for one that runs out. When dealing, a grade has only run out once every hand has been ruled out, so the seed never decides whether a pack can be made.
 - The "few hands fit" notice goes by the clock, so a deal that's only slow because of a large `--count` prints it too.
 - If `cards` can't find as many as were asked for, it saves none. If saving fails partway, the earlier files stay.
-- Files are named for their grade, price, tags and limits, so a later run into the same folder never replaces a different puzzle.
+- Files are named for their grade, price, tags, limits and clue, so a later run into the same folder never replaces a different puzzle, or the other version of the same one.
 - A card names only the allowed signs, and has no hint if none of its grade's is allowed. That only happens when `solve` is given a price that's on a tag.
+- A card has no clue if its easiest way has fewer than two steps. It's then the plain card, under the plain name, and the command says why on standard error and succeeds.
+- `solve --clue` prints the sentence even for a way of one step, since the teacher sees that answer anyway. A price that's on a tag has no step, so there's no sentence.
+- A card with a clue has a smaller price sign, to make room for it.
 - A key's heading has a line for each limit. The one for `--ops` reads "Use + − only."
 - A key shows every solution, and grows taller when they don't fit in one row. A row that moves to the next sheet starts 6 mm down it. The bottom margin is cut short where it would start a blank sheet.
