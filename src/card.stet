@@ -1,17 +1,36 @@
 // Draws the card that pupils see: a market stall, with the price on a sign and the tags on a line.
 import markup
+import ./clue
 import ./drawing { center, grade_color, half_sheet_height, label, line_height, page_width, twine }
+import ./expression { Expression }
 import ./grade { Grade }
 import ./limits { Limits }
 import ./puzzle { Puzzle }
 import ./report
 
-pub fn draw(puzzle: Puzzle) -> Text {
-  draw_question(puzzle.tags, puzzle.limits, puzzle.price, puzzle.grade(), puzzle.solutions.size)
+const clue_height = 28
+
+pub fn draw(puzzle: Puzzle, wants_clue: Bool = false) -> Text {
+  start = clue.on_card(puzzle, wants_clue)
+  draw_question(
+    puzzle.tags,
+    puzzle.limits,
+    puzzle.price,
+    puzzle.grade(),
+    puzzle.solutions.size,
+    start,
+  )
 }
 
-// This isn't given the solutions, so it can't show one.
-fn draw_question(tags: [Int], limits: Limits, price: Int, grade: Grade, way_count: Int) -> Text {
+// This isn't given the solutions, only the clue's step, so it can't show one.
+fn draw_question(
+  tags: [Int],
+  limits: Limits,
+  price: Int,
+  grade: Grade,
+  way_count: Int,
+  start: Expression?,
+) -> Text {
   color = grade_color(grade)
 
   // Each limit has a line above the small print, and the stall closes up to make room for it.
@@ -19,12 +38,15 @@ fn draw_question(tags: [Int], limits: Limits, price: Int, grade: Grade, way_coun
   title_y = 112 - 8 * sentences.size
   stall_lift = 15 * sentences.size
   stars_y = 520 - line_height * sentences.size
+
+  // A clue goes below the tags, and the sign gives up the room for it.
+  clue_room = if start is none { 0 } else { clue_height }
   drawing.page("Make {price}", half_sheet_height, """
     {awning(color)}
     {label("Make the asking price", center, title_y, size: 32, room: 600)}
-    {price_sign(price, color, top: 150 - stall_lift)}
-    {hanging_tags(tags, top: 300 - stall_lift)}
-    {drawing.stars(grade, 105, stars_y)}
+    {price_sign(price, color, top: 150 - stall_lift, height: 140 - clue_room)}
+    {hanging_tags(tags, top: 300 - stall_lift - clue_room)}
+    {clue_line(start, stars_y - clue_height)}{drawing.stars(grade, 105, stars_y)}
     {hint(grade, limits, stars_y + 7)}
     <text x="795" y="{stars_y + 7}" font-size="19" font-weight="bold" text-anchor="end">{challenge(way_count)}</text>
     {drawing.lines(sentences, stars_y + 35)}<text x="{center}" y="556" font-size="16" fill="#666">{rules(limits)}</text>
@@ -50,6 +72,14 @@ fn hint(grade: Grade, limits: Limits, y: Int) -> Html {
     """
 }
 
+fn clue_line(start: Expression?, y: Int) -> Html {
+  step = start else return ""
+  """
+    <text x="{center}" y="{y}" font-size="24" font-weight="bold">{clue.sentence(step)}</text>
+
+    """
+}
+
 fn awning(color: Str) -> Html {
   stripe = page_width / 15
   var stripes = List<Html>()
@@ -64,13 +94,14 @@ fn awning(color: Str) -> Html {
   Html.join(stripes)
 }
 
-fn price_sign(price: Int, color: Str, top: Int) -> Html {
-  width = (drawing.text_width("{price}", 100) + 100).clamp(260, 740)
+fn price_sign(price: Int, color: Str, top: Int, height: Int) -> Html {
+  size = height - 40
+  width = (drawing.text_width("{price}", size) + 100).clamp(260, 740)
   left = center - width / 2
   """
-    <rect x="{left}" y="{top}" width="{width}" height="140" rx="22" fill="{color}"/>
-    <rect x="{left + 9}" y="{top + 9}" width="{width - 18}" height="122" rx="14" fill="white"/>
-    {label("{price}", center, top + 70, size: 100, room: width - 60)}
+    <rect x="{left}" y="{top}" width="{width}" height="{height}" rx="22" fill="{color}"/>
+    <rect x="{left + 9}" y="{top + 9}" width="{width - 18}" height="{height - 18}" rx="14" fill="white"/>
+    {label("{price}", center, top + height / 2, size, room: width - 60)}
     """
 }
 

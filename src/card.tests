@@ -88,3 +88,14 @@ test "the hint has the allowed signs of its grade, and goes if there are none" {
   expect shown(draw(solved([3, 12], 4, limits))).has("It can be done with − ÷")
   expect not draw(solved([3, 12], 12, limits)).contains("It can be done")
 }
+
+test "a clue adds just its sentence, below the tags" {
+  asked = solved([3, 4, 5], 19, each(no_limits, every_limit))
+  plain = shown(draw(asked))
+  expect shown(draw(asked, wants_clue: true)) == plain[..5] + ["Start with 3 × 5."] + plain[5..]
+}
+
+test "a card that a clue would give away stays plain" {
+  asked = solved([3, 12], each(15, 9, 36, 4, 12))
+  expect draw(asked, wants_clue: true) == draw(asked)
+}
