@@ -15,7 +15,10 @@ import ./saving
 import ./targets { Wishes, has_every_target, is_target }
 
 // No command saves a card before that puzzle's key is in the same folder, or writes any other file.
-claim before saving.save_card(folder, asked) { saving.save_key(folder, asked) returned _ }
+claim before saving.save_card(folder, asked, wants_clue) {
+  saving.save_key(folder, asked, wants_clue) returned _
+}
+
 claim never uses files except [io.make_folders, saving.save_key, saving.save_card]
 
 // Makes puzzles in which a few numbered tags have to reach a price by +, −, × and ÷.
@@ -67,7 +70,7 @@ fn check_reach(tags: [Int], price: Int?, option: Literal, limits: Limits) {
 
 fn solve(tags: Tags, options: Solve, limits: Limits) {
   claim before report.solutions(found) { found.limits == limits }
-  claim before saving.save(_, card) { card.limits == limits }
+  claim before saving.save(_, card, _) { card.limits == limits }
 
   check_reach(tags, options.price, "--price", limits)
   found = puzzle.solve(tags.sorted(), limits, options.price) else {
@@ -75,7 +78,7 @@ fn solve(tags: Tags, options: Solve, limits: Limits) {
     fail NoPuzzle { message: "{options.price} can't be made from {report.tag_list(tags)}{ending}" }
   }
 
-  if options.out is some(folder) { _ = saving.save(folder.path(), found) }
+  if options.out is some(folder) { _ = saving.save(folder.path(), found, wants_clue: false) }
   print(report.solutions(found))
 }
 
@@ -136,7 +139,7 @@ fn choose_pack(tags: TagsOrNone, options: Cards, wishes: Wishes, seed: Int) -> L
 }
 
 fn make_cards(tags: TagsOrNone, options: Cards, asked: Request, limits: Limits) {
-  claim before saving.save(_, card) { asked.allows(card.price) and card.limits == limits }
+  claim before saving.save(_, card, _) { asked.allows(card.price) and card.limits == limits }
 
   // The pack is chosen for the teacher's own request, and is only called short if it is.
   claim before choose_pack(given_tags, given_options, wishes, _) {
@@ -148,7 +151,7 @@ fn make_cards(tags: TagsOrNone, options: Cards, asked: Request, limits: Limits) 
   }
 
   // Nothing is saved unless the whole pack was found.
-  claim before saving.save(_, card) {
+  claim before saving.save(_, card, _) {
     any choose_pack(_, _, _, _) returned chosen {
       chosen.size == options.count and chosen.has(card)
     }
@@ -164,7 +167,7 @@ fn make_cards(tags: TagsOrNone, options: Cards, asked: Request, limits: Limits) 
   }
 
   folder = options.out.path()
-  saved = chosen.map(each => (each, saving.save(folder, each)))
+  saved = chosen.map(each => (each, saving.save(folder, each, wants_clue: false)))
   print(report.cards(saved, seed))
 }
 
