@@ -3,6 +3,7 @@ import cli
 import io
 import random
 import system
+import ./clue
 import ./dealing { HandSize, is_hand }
 import ./expression { TooLarge }
 import ./limits { Limits, are_in_reach, is_in_reach, no_limits }
@@ -23,12 +24,13 @@ claim never uses files except [io.make_folders, saving.save_key, saving.save_car
 
 // Makes puzzles in which a few numbered tags have to reach a price by +, −, × and ÷.
 // Every command takes --ops, --up-to and --tables, to fit the puzzles to what a class knows.
+// cards and solve take --clue, to give the first step to pupils who are stuck.
 type Command =
-  | solve(tags: Tags, Solve, Limits)  // print every really different way to make a price
+  | solve(tags: Tags, Solve, Limits, Support)  // print every really different way to make a price
   // list the prices that have few solutions, with their grades
   | targets(tags: Tags, Request, Limits)
   // choose prices and save their cards and keys. With no tags, it deals some
-  | cards(tags: TagsOrNone, Cards, Request, Limits)
+  | cards(tags: TagsOrNone, Cards, Request, Limits, Support)
 
 type TagsOrNone = List<Positive> where it.size <= max_tags, "give at most five tags"
 
@@ -44,7 +46,16 @@ data Cards {
   seed: Int?,           // makes the same choices as an earlier run that printed this seed
 }
 
+// This is kept out of Cards, so that it can't affect which puzzles are chosen.
+data Support {
+  // give the first step of the easiest way, as in "Start with 3 × 7.", and end the files' names
+  // in -clue. A card has no clue if that way has fewer than two steps, since it would give the
+  // answer away
+  clue: Bool,
+}
+
 Command is cli.Cli
+Support is cli.Cli
 Cards is cli.Cli { out as "-o --out FOLDER", count as "-n --count N" }
 Solve is cli.Cli { price as "-p --price N", out as "-o --out FOLDER" }
 
@@ -68,9 +79,18 @@ fn check_reach(tags: [Int], price: Int?, option: Literal, limits: Limits) {
   }
 }
 
-fn solve(tags: Tags, options: Solve, limits: Limits) {
+// Says once why some of these cards were saved without the clue that was asked for.
+fn explain_missing_clues(saved: [Puzzle]) {
+  if saved.any(each => clue.on_card(each, wants_clue: true) is none) {
+    io.print_error("asking-price: one-step cards have no clue, as it would be the answer")
+  }
+}
+
+fn solve(tags: Tags, options: Solve, limits: Limits, support: Support) {
   claim before report.solutions(found) { found.limits == limits }
-  claim before saving.save(_, card, _) { card.limits == limits }
+  claim before saving.save(_, card, wants_clue) {
+    card.limits == limits and wants_clue == support.clue
+  }
 
   check_reach(tags, options.price, "--price", limits)
   found = puzzle.solve(tags.sorted(), limits, options.price) else {
@@ -78,8 +98,17 @@ fn solve(tags: Tags, options: Solve, limits: Limits) {
     fail NoPuzzle { message: "{options.price} can't be made from {report.tag_list(tags)}{ending}" }
   }
 
-  if options.out is some(folder) { _ = saving.save(folder.path(), found, wants_clue: false) }
+  if options.out is some(folder) { _ = saving.save(folder.path(), found, support.clue) }
   print(report.solutions(found))
+  if not support.clue { return }
+
+  step = clue.of(found) else {
+    io.print_error("asking-price: there's no clue, since the price is on a tag")
+    return
+  }
+
+  print("{clue.sentence(step)}\n")
+  if options.out is not none { explain_missing_clues([found]) }
 }
 
 fn list_targets(tags: Tags, asked: Request, limits: Limits) {
@@ -138,8 +167,9 @@ fn choose_pack(tags: TagsOrNone, options: Cards, wishes: Wishes, seed: Int) -> L
   pack.from_tags(tags.sorted(), wishes, options.count, edit rng)
 }
 
-fn make_cards(tags: TagsOrNone, options: Cards, asked: Request, limits: Limits) {
+fn make_cards(tags: TagsOrNone, options: Cards, asked: Request, limits: Limits, support: Support) {
   claim before saving.save(_, card, _) { asked.allows(card.price) and card.limits == limits }
+  claim before saving.save(_, _, wants_clue) { wants_clue == support.clue }
 
   // The pack is chosen for the teacher's own request, and is only called short if it is.
   claim before choose_pack(given_tags, given_options, wishes, _) {
@@ -167,15 +197,17 @@ fn make_cards(tags: TagsOrNone, options: Cards, asked: Request, limits: Limits) 
   }
 
   folder = options.out.path()
-  saved = chosen.map(each => (each, saving.save(folder, each, wants_clue: false)))
+  saved = chosen.map(each => (each, saving.save(folder, each, support.clue)))
   print(report.cards(saved, seed))
+  if support.clue { explain_missing_clues(chosen) }
 }
 
 fn run(command: Command) {
   match command {
-    :solve(tags, options, limits) => solve(tags, options, limits)
+    :solve(tags, options, limits, support) => solve(tags, options, limits, support)
     :targets(tags, asked, limits) => list_targets(tags, asked, limits)
-    :cards(tags, options, asked, limits) => make_cards(tags, options, asked, limits)
+    :cards(tags, options, asked, limits, support) =>
+      make_cards(tags, options, asked, limits, support)
   }
 }
 
@@ -185,9 +217,9 @@ fn report_error(exit_code: u8, message: Str) -> u8 {
 
 fn main() -> u8 {
   // Each command gets the request and the limits just as they were read.
-  claim before solve(tags, options, limits) {
+  claim before solve(tags, options, limits, support) {
     any cli.read<Command>(_, _, _, _, _) returned given {
-      identical(given, Command.solve(tags, options, limits))
+      identical(given, Command.solve(tags, options, limits, support))
     }
   }
 
@@ -197,9 +229,9 @@ fn main() -> u8 {
     }
   }
 
-  claim before make_cards(tags, options, asked, limits) {
+  claim before make_cards(tags, options, asked, limits, support) {
     any cli.read<Command>(_, _, _, _, _) returned given {
-      identical(given, Command.cards(tags, options, asked, limits))
+      identical(given, Command.cards(tags, options, asked, limits, support))
     }
   }
 
