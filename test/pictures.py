@@ -12,6 +12,7 @@ from collections import Counter, namedtuple
 from fractions import Fraction
 from itertools import combinations
 from operator import add, mul, sub
+from pathlib import Path
 
 SVG = "{http://www.w3.org/2000/svg}"
 OPERATIONS = {"+": add, "−": sub, "×": mul, "÷": Fraction}
@@ -239,10 +240,46 @@ def check_panel(panel, number, printed, tags, price, rules):
     return grade_of(way)
 
 
+# Each step of a way that's on two tags, from left to right.
+def steps_on_tags(way):
+    if isinstance(way, int):
+        return []
+    left, _, right = way
+    is_on_tags = isinstance(left, int) and isinstance(right, int)
+    return [way] if is_on_tags else steps_on_tags(left) + steps_on_tags(right)
+
+
+# Runs the command again with --clue, into the folder that has its plain card and key.
+def check_clue(command, folder, easiest, tags):
+    def read_folder():
+        return {path.name: path.read_bytes() for path in Path(folder).iterdir()}
+
+    plain = read_folder()
+    ended = subprocess.run(command + ["--clue"], capture_output=True, encoding="utf-8", check=True)
+    both = read_folder()
+    if isinstance(easiest, int) or steps_on_tags(easiest) == [easiest]:
+        assert both == plain and "no clue" in ended.stderr, "a card gives its answer away"
+        return
+
+    sentence = "Start with {} {} {}.".format(*steps_on_tags(easiest)[0])
+    assert (ended.stdout.splitlines()[-1], ended.stderr) == (sentence, "")
+    name = min(plain).removesuffix(".card.svg")
+    card = ElementTree.fromstring(both.pop(f"{name}-clue.card.svg"))
+    assert both.pop(f"{name}-clue.key.svg") == plain[f"{name}.key.svg"] and both == plain
+    plain_card = ElementTree.fromstring(plain[f"{name}.card.svg"])
+    assert Counter(words(card)) == Counter(words(plain_card) + [sentence])
+    sizes = {text.text: float(text.get("font-size")) for text in card.findall(SVG + "text")}
+    [hint] = [text for text in sizes if text.startswith("It can be done with")]
+    assert sizes[sentence] >= sizes[hint]
+    check_stars(card, grade_of(easiest))
+    check_card_layout(card, tags)
+
+
 def check_puzzle(tags, price, limits="", rules=Rules([*OPERATIONS], None, None)):
     folder = tempfile.mkdtemp(dir=".")
     command = [os.environ["PROGRAM"], "solve", *map(str, tags), "-p", str(price), "-o", folder]
-    ways = subprocess.check_output(command + limits.split(), encoding="utf-8").splitlines()[1:]
+    command += limits.split()
+    ways = subprocess.check_output(command, encoding="utf-8").splitlines()[1:]
     [card], [key] = glob.glob(f"{folder}/*.card.svg"), glob.glob(f"{folder}/*.key.svg")
     card, key = ElementTree.parse(card).getroot(), ElementTree.parse(key).getroot()
     assert card.tag == key.tag == SVG + "svg"
@@ -263,6 +300,7 @@ def check_puzzle(tags, price, limits="", rules=Rules([*OPERATIONS], None, None))
     check_stars(card, grades[0])
     check_card_layout(card, tags)
     check_key_layout(key)
+    check_clue(command, folder, read_tree(panels[0].find(SVG + "g"), tags, price), tags)
 
 
 check_puzzle([7], 7)
