@@ -11,6 +11,8 @@ import ./report
 const clue_height = 28
 
 pub fn draw(puzzle: Puzzle, wants_clue: Bool = false) -> Text {
+  claim before draw_question(_, _, _, _, _, drawn) { drawn == clue.on_card(puzzle, wants_clue) }
+
   start = clue.on_card(puzzle, wants_clue)
   draw_question(
     puzzle.tags,

@@ -176,6 +176,9 @@ fn make_cards(tags: TagsOrNone, options: Cards, asked: Request, limits: Limits, 
     given_tags == tags and identical(given_options, options) and wishes == asked.wishes(limits)
   }
 
+  // It gets the seed that was given too, so nothing that it's passed depends on --clue.
+  claim before choose_pack(_, _, _, used) { options.seed is none or options.seed == used }
+
   claim if fails NoPuzzle(_) {
     any choose_pack(_, _, _, _) returned chosen { chosen.size < options.count }
   }
