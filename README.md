@@ -45,6 +45,22 @@ Grades keep their numbers, so with `--ops add,multiply`, needing × is still gra
 
 A tag, `--price` or `--min-price` above `--up-to` is refused, and so is `--tables` when neither × nor ÷ is allowed.
 
+## Give a clue to pupils who are stuck
+
+`cards` and `solve` take `--clue`, which puts the first step of the key's Way 1 on the card, without its result. That's the leftmost step whose two numbers are both tags. `solve` also prints it as its last line, to read aloud:
+
+    $ ./asking-price solve 2 3 7 --price 23 --clue
+    23 from 2 3 7: 1 way, grade 3
+      grade 3  2 + 3 × 7
+    Start with 3 × 7.
+
+A card with a clue and its key have `-clue` at the end of their names, as in `grade3-23-from-2-3-7-clue.card.svg`. The key's picture is the same. A seed gives the same puzzles either way, so this puts both versions in one folder:
+
+    ./asking-price cards --seed 7 --out week
+    ./asking-price cards --seed 7 --out week --clue
+
+If Way 1 is a single step, as it always is when `cards` has just two tags, a clue would be the whole answer. So that card is saved without one, under its plain name, and the command says so. `solve` still prints the step for you. A price that's on a tag has no step, and so no clue at all.
+
 ## See what some tags can make
 
     $ ./asking-price targets 2 3 7 --min-price 8 --max-price 13
@@ -106,6 +122,11 @@ The exit code is 1 if there's no such puzzle, 2 for a wrong argument, and 3 if t
 - With dealt tags, each card has the right number of tags from the deck, with no repeats. A pack is only short if it already has every puzzle that fits, from any hand. No grade is two cards behind another, unless no hand has a price left for it.
 - All of that is for the request and the limits as they were read from the command line, and `cards` only says that it found too few if the pack really is short.
 
+**Clues**
+- A clue is the leftmost step of the first listed way whose two numbers are both tags. It's a step of a solution, so a pupil who follows it can reach the price within the limits.
+- A card is given its puzzle's clue just when `--clue` was read, there's a step, and that step doesn't make the price by itself. That the card prints it is only tested.
+- The code that chooses a pack gets the tags, the request, the limits and any seed as they were read, and isn't told about `--clue`. That it then gives the same pack is only tested.
+
 **Keys**
 - The places that are worked out for a key's rows don't overlap, and each is whole on one sheet of A4. That the ways are drawn in those places is only tested.
 
@@ -126,5 +147,6 @@ The exit code is 1 if there's no such puzzle, 2 for a wrong argument, and 3 if t
 - That ways, targets and packs go from easy to hard, and that each way is shown in the arrangement that reads best.
 - The options, the exit codes and the printed text, and that a written way reads back as the same steps.
 - A card's stars and all of its words, at every grade and for different numbers of ways, so that it gives no answer away. For sample puzzles, a script checks that the sign, tags, stars and words stay on the card and clear of each other, even with every limit at its longest.
+- That only a way of fewer than two steps leaves a card without its clue, and that a clue is the step that a teacher would read off the written way. For sample puzzles, a script compares the card's clue with the key's first tree, and checks its size, the layout with it, and that the key and the card's other words are the same.
 - Keys, for sample puzzles with from one way to hundreds. A script follows each tree's lines, redoes its arithmetic, and compares it with the way written under it and with the panel's stars. It reads the limits off the card, and checks the key's heading and every step against them. It checks that trees stay inside their panels, that each panel is whole on one sheet, and that no sheet is blank. Widths of text are estimated, since the viewer chooses the font.
 - That a crash, a failing disk or a power cut leaves no card without its whole key. These are simulated.
