@@ -101,12 +101,12 @@ The exit code is 1 if there's no such puzzle, 2 for a wrong argument, and 3 if t
 ## What's proved
 
 **Limits**
-- No tag of a puzzle, and no step or price of a solution that's found, breaks the puzzle's limits. Every puzzle that's printed or saved has the limits that were read from the command line. That its card prints those limits is only tested.
-- Below, a solution is one that keeps the limits, and so is a step. So a pupil who keeps them never finds a way that's been missed, or one of a lower grade.
+- No tag, step or price breaks its puzzle's limits. Every puzzle that's solved, listed or saved has the limits that you gave. That its card prints them is only tested.
+- A pupil who keeps the limits never finds a way that's been missed, or one of a lower grade. Below, only solutions and steps that keep the limits count.
 
 **Solutions**
 - Every solution that's found makes the price, uses each tag at most once, and comes to a positive whole number at every step.
-- No way is missed: any solution that a pupil can write is a rearrangement of one that's listed. A price that "can't be made" really can't.
+- No way is missed: any solution that a pupil can write is a rearrangement of one that's listed. If the search finds none, the price can't be made.
 - No way is listed twice: no two that are listed are rearrangements of each other. Ways that use different numbers are never merged.
 - The operations of a price's grade are enough to make it, and those of a lower grade aren't.
 
@@ -114,21 +114,21 @@ The exit code is 1 if there's no such puzzle, 2 for a wrong argument, and 3 if t
 - The defaults give way just as described above. Every price that `targets` lists or `cards` saves is within each end that was given.
 
 **Targets**
-- A list of targets has every price that fits the request, once, and no other. A price fits if, within the limits, it has the range, the number of ways and the grade that were asked for, and isn't on a tag or one step away. With just two tags, one step is allowed.
+- The search for targets finds every price that fits the request, once, and no other. A price fits if, within the limits, it has the range, the number of ways and the grade that were asked for, and isn't on a tag or one step away. With just two tags, one step is allowed.
 
 **Packs**
 - Every card's price fits the request. No two cards are the same puzzle, and there are never more than were asked for.
 - With given tags, every card has those tags, and a pack is only short if it already has every price that fits. No grade is two cards behind another, unless it has no price left.
 - With dealt tags, each card has the right number of tags from the deck, with no repeats. A pack is only short if it already has every puzzle that fits, from any hand. No grade is two cards behind another, unless no hand has a price left for it.
-- All of that is for the request and the limits as they were read from the command line, and `cards` only says that it found too few if the pack really is short.
+- `cards` chooses its pack for the request and the limits that you gave, and only says that it found too few if the pack really is short.
 
 **Clues**
-- A clue is the leftmost step of the first listed way whose two numbers are both tags. It's a step of a solution, so a pupil who follows it can reach the price within the limits.
-- A card is given its puzzle's clue just when `--clue` was read, there's a step, and that step doesn't make the price by itself. That the card prints it is only tested.
-- The code that chooses a pack gets the tags, the request, the limits and any seed as they were read, and isn't told about `--clue`. That it then gives the same pack is only tested.
+- A clue is Way 1's leftmost step on two tags, so a pupil who follows it can reach the price within the limits. Way 1 has the lowest grade. That it also has the fewest steps at that grade is only tested.
+- With `--clue`, a card gets its puzzle's clue, unless there's no step or that step alone makes the price. Without `--clue`, it gets none. That the card prints its clue is only tested.
+- With or without `--clue`, a pack is chosen from the tags, request, limits and seed that you gave. That it then comes out the same is only tested.
 
 **Keys**
-- The places that are worked out for a key's rows don't overlap, and each is whole on one sheet of A4. That the ways are drawn in those places is only tested.
+- Each row of a key has a space of its own, which is whole on one 297 mm sheet of A4. That the ways are drawn in those spaces is only tested. A browser's sheets can differ slightly: in Chromium, the top of a row starts to fall on the sheet before after about 55 sheets.
 
 **Saving**
 - A card is saved only after the same puzzle's key has been saved in the same folder. Each file holds that puzzle's own card or key, and the two names differ only in their endings.
@@ -136,9 +136,10 @@ The exit code is 1 if there's no such puzzle, 2 for a wrong argument, and 3 if t
 
 ## Where the proofs stop
 
-- They cover calls that finish and succeed. Overflow is checked at run time: tags are refused if any step that the limits allow would pass 2⁶³ − 1. That no other tags are refused, and that five up to 6,200 fit, is only tested.
+- The proofs cover calls that finish and succeed. Overflow is checked at run time: tags are refused if any step that the limits allow would pass 2⁶³ − 1. That no other tags are refused, and that five up to 6,200 fit, is only tested.
 - "Rearrangement" means what `src/rearrangement.stet` defines: the same terms of a sum or a product, in any order and bracketing. The code that merges ways is written separately, and proved to agree with it. That the definition is the right one is tested: an independent model has to find the same ways, with the same grades, for every price that its test hands can make, with and without limits.
-- They're about puzzles as data. Reading the command line into a request and limits, and turning a puzzle into text, pictures and file names, are only tested.
+- The commands that use the search are only partly proved. It's only tested that `solve` searches for your tags and price, that `targets` lists nothing beyond what its search found, and that `cards` saves every card of its pack, once. It's also only tested that "can't be made" and "no price fits" are said just when the search found nothing.
+- The proofs are about puzzles as data. Reading the command line into a request and limits, and turning a puzzle into text, pictures and file names, are only tested.
 
 ## What's only tested
 
