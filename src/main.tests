@@ -304,6 +304,37 @@ test "cards saves puzzles that keep the limits, under names that have them" with
   })
 }
 
+// Up to 10, the only sums of three or more tags are 2 + 3 + 4 and 2 + 3 + 5. With a fourth tag,
+// 9 is one step away or has too many ways.
+test "a week doesn't have the same sum twice" with scenarios {
+  week = "cards --ops add,subtract --up-to 10 --seed 1 -o week"
+  with_tool(() => {
+    rows = run_command(week).stdout.lines()
+    expect rows[1..6].filter_map(row => row.words().get(1)) == ["1", "2", "2", "2", "2"]
+
+    refused = run_command("{week} --grade 1 -n 3")
+    expect refused.exit_code == 1 and refused.stdout == ""
+    expect refused.stderr.contains("found 1 of 3 cards")
+  })
+}
+
+test "a price can come twice by different ways, and a seed keeps such a pack" with scenarios {
+  expected = """
+    price  grade  ways  tags       file
+       10      1     2  2 3 5 6    grade1-10-from-2-3-5-6-ops-as-upto-12.card.svg
+       11      1     2  2 3 6 7    grade1-11-from-2-3-6-7-ops-as-upto-12.card.svg
+       12      1     1  2 3 4 5    grade1-12-from-2-3-4-5-ops-as-upto-12.card.svg
+       10      2     2  6 7 11 12  grade2-10-from-6-7-11-12-ops-as-upto-12.card.svg
+       10      2     2  2 5 6 9    grade2-10-from-2-5-6-9-ops-as-upto-12.card.svg
+    seed 1
+
+    """
+  with_tool(() => {
+    expect run_command("cards --ops add,subtract --up-to 12 --seed 1 -o week")
+      == CommandResult { stdout: expected }
+  })
+}
+
 test "a wrong limit is refused by name, and nothing is saved" with scenarios {
   command = each("solve 2 3 7 -p 12 -o week", "targets 2 3 7", "cards 2 3 7 -n 1 -o week")
   wrong = [
