@@ -4,10 +4,13 @@ import ./dealing { Dealer, HandSize, is_hand }
 import ./grade { Grade, all_grades }
 import ./limits { are_in_reach }
 import ./puzzle { Puzzle, Tags, ways_and_grade_are_fixed }
+import ./shape { shape_text }
 import ./targets { Wishes, has_every_target, is_target, targets }
 
+// Two cards are the same puzzle if one's Way 1 is a rearrangement of the other's, whatever their
+// tags. That's just when those ways have the same shape.
 pub spec fn are_different(cards: [Puzzle]) -> Bool {
-  cards.all_distinct(card => (card.tags, card.price))
+  cards.all_distinct(card => shape_text(card.solutions[0]))
 }
 
 pub spec fn is_in(possible: Puzzle, cards: [Puzzle]) -> Bool {

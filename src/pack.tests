@@ -1,7 +1,9 @@
 import random
+import ./expression { Operation }
 import ./helpers { solved, usual, with_ops }
 import ./limits { Limits, no_limits }
 import ./puzzle { Positive }
+import ./shape { shape }
 
 fn grades(pack: [Puzzle]) -> List<Int> { pack.map(each => Int(each.grade())) }
 
@@ -86,5 +88,39 @@ test "every card is different, and fits the wishes" (
       and card.tags.size == size
     expect 4 <= card.price <= 60 and card.solutions.size <= max_ways
     expect grade is none or grade == card.grade()
+  }
+}
+
+// Every card that fits, from any `size` of the numbers from 2 to `highest`.
+fn every_card(size: Int, highest: Int, wishes: Wishes) -> List<Puzzle> {
+  var hands: List<List<Positive>> = [[]]
+  for tag in 2..=highest { hands.append(hands.map(hand => hand + [Positive(tag)])) }
+  hands.filter(hand => hand.size == size).flat_map(hand => targets(hand, wishes))
+}
+
+type LowLimit = Int where 6 <= it <= 12  // The fewer the tags, the more answers the hands share.
+type Many = Int where 1 <= it <= 60
+
+test "no Way 1 comes twice, and a pack is only short or uneven for want of a new one" (
+  seed: u8,
+  size: SmallHand,
+  count: Many,
+  max_ways: Few,
+  up_to: LowLimit,
+  operations: Grade,
+) {
+  set_time_limit(120s)
+  limits = Limits { ..with_ops(Operation.all[..operations]), up_to }
+  wishes = Wishes { ..usual, min_price: 1, max_ways, limits }
+  var rng = random.new(seed)
+  pack = from_deals(size, wishes, count, edit rng, () => {})
+  answers = Set.of(pack.map(card => shape(card.solutions[0])))
+  expect answers.size == pack.size
+
+  counts = all_grades.map(grade => pack.count(card => card.grade() == grade))
+  for left in every_card(size, up_to, wishes) {
+    if answers.has(shape(left.solutions[0])) { continue }
+    expect pack.size == count
+    expect counts.all(other => other <= counts[left.grade() - 1] + 1)
   }
 }
