@@ -12,11 +12,12 @@
 6. A price that the program chooses can be made, and in only a few ways.
 7. A card doesn't give its answer away, and is never saved without its key.
 8. Every chosen price is within each end of the range that the teacher gave.
-9. A pack is only short or uneven when no card that fits the teacher's request and limits is left.
+9. Whatever the seed, a pack is only short or uneven when no card that fits the teacher's request and limits, and has a new Way 1, is left to fill the gap.
 10. A printed key shows every way, each whole on one sheet.
 11. Every step on a key keeps the limits printed on its card.
 12. A clue is a step of the easiest way on that card's key, so a pupil who follows it can reach the price within the card's limits.
 13. Asking for clues never changes which puzzles a seed gives.
+14. No two cards in a pack have the same Way 1, however it's arranged.
 
 ## Other rules
 - Differences and quotients count as parts of sums and products. So `9 − (5 − 2)`, `9 + 2 − 5` and `9 − 5 + 2` are one solution, and so are `12 ÷ (6 ÷ 3)` and `12 × 3 ÷ 6`. But `2 + 2` and `2 × 2` are two, as are `7 × 1` and `7 ÷ 1`.
@@ -30,7 +31,8 @@
 - `--max-price` may be above `--up-to`. A high `--up-to` doesn't raise the default highest price.
 - `targets` and `cards` leave out a price that's on a tag or one step away within the limits. With just two tags, one step is allowed. `solve` takes any price.
 - Tags are dealt from 2 to 12, 15, 20 and 25, leaving out those above `--up-to`, with no repeats on a card.
-- In a pack, the grades take turns, and the others fill in for one that runs out. When dealing, a grade has only run out once every hand has been ruled out, so the seed never decides whether a pack can be made.
+- In a pack, the grades take turns, and the others fill in for one that runs out. When dealing, a grade has only run out once no hand has a new Way 1 for it, so the seed never decides whether a pack can be made.
+- Only Way 1 decides whether two cards are the same puzzle. One card's Way 1 may be another's Way 2.
 - The "few hands fit" notice goes by the clock, so a deal that's only slow because of a large `--count` prints it too.
 - If `cards` can't find as many as were asked for, it saves none. If saving fails partway, the earlier files stay.
 - Files are named for their grade, price, tags, limits and clue, so a later run into the same folder never replaces a different puzzle, or the other version of the same one.

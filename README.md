@@ -19,6 +19,8 @@ By default, a price is from 10 to 200 and has at most three solutions. `--min-pr
 
 If you give both ends, they're taken as given, and refused if they cross.
 
+No two cards in a pack have the same Way 1, the easiest way on the key, however it's arranged. A price may come twice by different ways. If a grade has no new Way 1 left, the others fill in, and if there are too few in all, nothing is saved.
+
 If few hands fit, it rules out every one before it gives up, which can take a minute or two with `--deal 5`. A deal that's still going after two seconds says so, once, on standard error.
 
 ## Fit the puzzles to a class
@@ -117,9 +119,9 @@ The exit code is 1 if there's no such puzzle, 2 for a wrong argument, and 3 if t
 - The search for targets finds every price that fits the request, once, and no other. A price fits if, within the limits, it has the range, the number of ways and the grade that were asked for, and isn't on a tag or one step away. With just two tags, one step is allowed.
 
 **Packs**
-- Every card's price fits the request. No two cards are the same puzzle, and there are never more than were asked for.
+- Every card's price fits the request. No card's Way 1 is another's, or a rearrangement of it. There are never more cards than were asked for.
 - With given tags, every card has those tags, and a pack is only short if it already has every price that fits. No grade is two cards behind another, unless it has no price left.
-- With dealt tags, each card has the right number of tags from the deck, with no repeats. A pack is only short if it already has every puzzle that fits, from any hand. No grade is two cards behind another, unless no hand has a price left for it.
+- With dealt tags, each card has the right number of tags from the deck, with no repeats. A pack is only short if it already has the Way 1 of every puzzle that fits, from any hand. No grade is two cards behind another, unless no hand has a card with a new Way 1 left for it.
 - `cards` chooses its pack for the request and the limits that you gave, and only says that it found too few if the pack really is short.
 
 **Clues**

@@ -1,4 +1,4 @@
-// Deals puzzles that each have their own hand of tags from the deck.
+// Deals puzzles that each have their own hand of tags from the deck, and their own answer.
 part proofs/dealing
 
 import random { Rng }
@@ -7,6 +7,7 @@ import ./grade { Grade, all_grades, grade_of, needs_only }
 import ./limits { Limits, are_in_reach, keeps_limits }
 import ./puzzle { Positive, Puzzle, max_tags }
 import ./search { is_drawn_from, tags_in }
+import ./shape { shape_text }
 import ./targets { Wishes, is_target, targets }
 
 pub type HandSize = Int where 2 <= it <= max_tags, "has to be from 2 to 5"
@@ -58,7 +59,8 @@ fn with_one_higher(lower: [Int]) -> List<List<Int>> {
 pub type Dealer {
   pub readonly size: HandSize,
   pub readonly wishes: Wishes,
-  pub readonly dealt: Set<(List<Int>, Int)>,  // the tags and the price of each puzzle so far
+  pub readonly answers: Set<Text>,  // the answer of each puzzle so far
+  dealt: Set<(List<Int>, Int)>,     // their tags and prices
   hands: List<List<Int>>,
 
   // A hand has nothing left at these grades, so it needn't be solved again to find that out.
@@ -70,30 +72,34 @@ pub type Dealer {
   }
   claim every possible: Puzzle {
     if @spent.has((possible.tags, possible.grade())) and is_target(possible, @wishes) {
-      @dealt.has((possible.tags, possible.price))
+      is_repeat(possible, @answers)
     }
   }
 
-pub fn Dealer.new(size: HandSize, wishes: Wishes) -> Dealer {
-  claim result.size == size and result.wishes == wishes and result.dealt.is_empty()
-
-  hands = all_hands(size).filter(hand => hand.all(tag => wishes.limits.reaches(tag)))
-  Dealer { size, wishes, dealt: Set(), hands, spent: Set() }
+pub spec fn is_repeat(possible: Puzzle, answers: Set<Text>) -> Bool {
+  any answer in answers { answer == shape_text(possible.solutions[0]) }
 }
 
-// Whether every puzzle of this grade that any hand can make has been dealt.
+pub fn Dealer.new(size: HandSize, wishes: Wishes) -> Dealer {
+  claim result.size == size and result.wishes == wishes and result.answers.is_empty()
+
+  hands = all_hands(size).filter(hand => hand.all(tag => wishes.limits.reaches(tag)))
+  Dealer { size, wishes, answers: Set(), dealt: Set(), hands, spent: Set() }
+}
+
+// Whether no hand can make a puzzle of this grade that has a new answer.
 pub spec fn Dealer.has_run_out(self, grade: Int) -> Bool {
   every possible: Puzzle {
     if is_hand(possible.tags, @size)
         and is_target(possible, @wishes)
         and possible.grade() == grade {
-      @dealt.has((possible.tags, possible.price))
+      is_repeat(possible, @answers)
     }
   }
 }
 
-// Returns a puzzle that hasn't been dealt yet, or none if no hand has one at this grade. Solving
-// hands is what takes the time, so it calls `before_solving` for each.
+// Returns a puzzle with a new answer, or none if no hand has one at this grade. Solving hands is
+// what takes the time, so it calls `before_solving` for each.
 pub fn Dealer.deal(edit self, grade: Grade, edit rng: Rng, before_solving: fn()) -> Puzzle? {
   claim @size == old @size and @wishes == old @wishes
   claim if succeeds and result is some(chosen) {
@@ -101,12 +107,14 @@ pub fn Dealer.deal(edit self, grade: Grade, edit rng: Rng, before_solving: fn())
   }
 
   claim if succeeds and result is some(chosen) {
-    not (old @dealt).has((chosen.tags, chosen.price)) and every key: (List<Int>, Int) {
-      @dealt.has(key) == ((old @dealt).has(key) or key == (chosen.tags, chosen.price))
+    not is_repeat(chosen, old @answers) and every other: Puzzle {
+      is_repeat(other, @answers)
+        == (is_repeat(other, old @answers)
+          or shape_text(other.solutions[0]) == shape_text(chosen.solutions[0]))
     }
   }
 
-  claim if succeeds and result is none { identical(@dealt, old @dealt) and @has_run_out(grade) }
+  claim if succeeds and result is none { identical(@answers, old @answers) and @has_run_out(grade) }
 
   if is_ruled_out(grade, @wishes) { return none }
   rng.shuffle(edit @hands)
@@ -117,49 +125,72 @@ pub fn Dealer.deal(edit self, grade: Grade, edit rng: Rng, before_solving: fn())
 
     if @spent.has((hand, grade)) or falls_short(hand, grade, @wishes.min_price) { continue }
     before_solving()
-    unused = @unused_in(hand)
-    for other in all_grades {
-      if unused.all(each => each.grade() != other) { _ = @spent.add((copy hand, other)) }
+    found = targets_in(hand, @wishes)
+    fresh = without_repeats(found, @answers)
+
+    // So a grade that `fresh` lacks really has nothing left in this hand.
+    prove every possible: Puzzle {
+      if possible.tags == hand and is_target(possible, @wishes) {
+        is_repeat(possible, @answers) or any each in fresh { each.grade() == possible.grade() }
+      }
     }
 
-    chosen = rng.choice(unused.filter(each => each.grade() == grade)) else continue
-    _ = @dealt.add((chosen.tags, chosen.price))
+    for other in all_grades {
+      if fresh.all(each => each.grade() != other) { _ = @spent.add((copy hand, other)) }
+    }
+
+    undealt = found.filter(each => not @dealt.has((each.tags, each.price)))
+    chosen = draw(grade, fresh, undealt, edit rng) else continue
+    @remember(chosen)
     return chosen
   }
 
   none
 }
 
-// Returns the hand's targets that haven't been dealt.
-fn Dealer.unused_in(self, hand: [Int]) -> List<Puzzle> {
-  proved require are_in_reach(hand, @wishes.limits)
-  claim if succeeds {
-    every each in result {
-      each.tags == hand and is_target(each, @wishes) and not @dealt.has((each.tags, each.price))
-    }
-  }
+fn Dealer.remember(edit self, chosen: Puzzle) {
+  _ = @answers.add(chosen.answer())
+  _ = @dealt.add((chosen.tags, chosen.price))
+}
 
-  // A price has one grade, so a grade that the result lacks really has nothing left in this hand.
+fn targets_in(hand: [Int], wishes: Wishes) -> List<Puzzle> {
+  proved require are_in_reach(hand, wishes.limits)
   claim if succeeds {
     every possible: Puzzle {
-      if possible.tags == hand
-          and is_target(possible, @wishes)
-          and not @dealt.has((possible.tags, possible.price)) {
-        any each in result { each.grade() == possible.grade() }
-      }
+      result.has(possible) == (possible.tags == hand and is_target(possible, wishes))
     }
   }
 
-  found = targets(hand.map(tag => Positive(tag)), @wishes)
+  found = targets(hand.map(tag => Positive(tag)), wishes)
   prove every possible: Puzzle {
     every each in found {
       if possible.tags == hand and possible.limits == each.limits and possible.price == each.price {
-        possible.grade() == each.grade()
+        possible == each
       }
     }
   }
 
-  found.filter(each => not @dealt.has((each.tags, each.price)))
+  found
+}
+
+fn without_repeats(puzzles: [Puzzle], answers: Set<Text>) -> List<Puzzle> {
+  claim every each in result { puzzles.has(each) and not is_repeat(each, answers) }
+  claim every each in puzzles { result.has(each) or is_repeat(each, answers) }
+
+  puzzles.filter(each => not answers.has(each.answer()))
+}
+
+// Returns one of `fresh` at this grade. The first try is among all that are `undealt`, repeats
+// included, since drawing just from `fresh` would change the packs that teachers' seeds give.
+fn draw(grade: Grade, fresh: [Puzzle], undealt: [Puzzle], edit rng: Rng) -> Puzzle? {
+  claim if result is some(drawn) { fresh.has(drawn) and drawn.grade() == grade }
+  claim if result is none {
+    every each in fresh { each.grade() != grade }
+  }
+
+  first_try = rng.choice(undealt.filter(each => each.grade() == grade))
+  if first_try is some(drawn) and fresh.has(drawn) { return drawn }
+  rng.choice(fresh.filter(each => each.grade() == grade))
 }
 
 // A card needs its grade's own operation, so there's no use solving hands if that isn't allowed.

@@ -335,6 +335,23 @@ test "a price can come twice by different ways, and a seed keeps such a pack" wi
   })
 }
 
+test "a seed keeps its pack though one of its hands could have given a repeat" with scenarios {
+  expected = """
+    price  grade  ways  tags       file
+       11      1     1  2 3 4 5    grade1-11-from-2-3-4-5-ops-as-upto-12.card.svg
+       12      1     3  3 4 5 11   grade1-12-from-3-4-5-11-ops-as-upto-12.card.svg
+       11      2     1  3 6 7 9    grade2-11-from-3-6-7-9-ops-as-upto-12.card.svg
+       11      2     2  2 5 8 12   grade2-11-from-2-5-8-12-ops-as-upto-12.card.svg
+       12      2     2  5 6 10 11  grade2-12-from-5-6-10-11-ops-as-upto-12.card.svg
+    seed 240
+
+    """
+  with_tool(() => {
+    expect run_command("cards --ops add,subtract --up-to 12 --seed 240 -o week")
+      == CommandResult { stdout: expected }
+  })
+}
+
 test "a wrong limit is refused by name, and nothing is saved" with scenarios {
   command = each("solve 2 3 7 -p 12 -o week", "targets 2 3 7", "cards 2 3 7 -n 1 -o week")
   wrong = [

@@ -1,9 +1,9 @@
 // Chooses a pack of different puzzles, spread over the grades.
 import random { Rng }
-import ./dealing { Dealer, HandSize, is_hand }
+import ./dealing { Dealer, HandSize, is_hand, is_repeat }
 import ./grade { Grade, all_grades }
 import ./limits { are_in_reach }
-import ./puzzle { Puzzle, Tags, ways_and_grade_are_fixed }
+import ./puzzle { Puzzle, Tags, an_answer_has_one_price, ways_and_grade_are_fixed }
 import ./shape { shape_text }
 import ./targets { Wishes, has_every_target, is_target, targets }
 
@@ -13,8 +13,11 @@ pub spec fn are_different(cards: [Puzzle]) -> Bool {
   cards.all_distinct(card => shape_text(card.solutions[0]))
 }
 
+// Whether one of the cards is the same puzzle as this.
 pub spec fn is_in(possible: Puzzle, cards: [Puzzle]) -> Bool {
-  any card in cards { card.tags == possible.tags and card.price == possible.price }
+  any card in cards {
+    shape_text(card.solutions[0]) == shape_text(possible.solutions[0])
+  }
 }
 
 spec fn count_at(grade: Int, cards: [Puzzle]) -> Int { cards.count(card => card.grade() == grade) }
@@ -65,6 +68,7 @@ pub fn from_tags(tags: Tags, wishes: Wishes, count: Int, edit rng: Rng) -> List<
   }
 
   proof permutation_distinct(turns.pack + pool, all_targets, card => card.price)
+  proof different_prices_are_different_puzzles(turns.pack)
   prove every possible: Puzzle {
     every left in pool {
       if possible.tags == left.tags
@@ -94,7 +98,7 @@ fn draw_puzzle(edit pool: List<Puzzle>, grade: Grade) -> Puzzle? {
   pool.remove(at)
 }
 
-// Each card is dealt its own tags. Returns fewer than `count` only if no hand has any more.
+// Each card is dealt its own tags. Returns fewer than `count` only if no hand has a new Way 1.
 pub fn from_deals(
   size: HandSize,
   wishes: Wishes,
@@ -108,14 +112,14 @@ pub fn from_deals(
 
   claim if succeeds { are_different(result) and result.size <= max(count, 0) }
 
-  // A pack is only short if it has every puzzle that any hand can make.
+  // A pack is only short if it has the Way 1 of every puzzle that any hand can make.
   claim if succeeds and result.size < count {
     every possible: Puzzle {
       if is_hand(possible.tags, size) and is_target(possible, wishes) { is_in(possible, result) }
     }
   }
 
-  // A grade only falls behind when no hand has a price left for it.
+  // A grade only falls behind when no hand has a new Way 1 left for it.
   claim if succeeds {
     every possible: Puzzle {
       if is_hand(possible.tags, size)
@@ -131,15 +135,14 @@ pub fn from_deals(
   while turns.whose_turn(count) is some(grade) {
     invariant dealer.size == size and dealer.wishes == wishes
     invariant every card in turns.pack { is_hand(card.tags, size) and is_target(card, wishes) }
-    invariant every card in turns.pack { dealer.dealt.has((card.tags, card.price)) }
-    invariant every key in dealer.dealt {
-      any card in turns.pack { key == (card.tags, card.price) }
+    invariant every possible: Puzzle {
+      is_repeat(possible, dealer.answers) == is_in(possible, turns.pack)
     }
 
     invariant are_different(turns.pack) and turns.pack.size <= max(count, 0)
     invariant every possible: Puzzle {
       if is_hand(possible.tags, size) and is_target(possible, wishes) {
-        turns.waiting.has(possible.grade()) or dealer.dealt.has((possible.tags, possible.price))
+        turns.waiting.has(possible.grade()) or is_repeat(possible, dealer.answers)
       }
     }
 
@@ -210,4 +213,17 @@ proof fn moving_keeps_all(
 ) {
   require is_permutation(pack + pool, whole), is_permutation([card] + rest, pool)
   claim is_permutation(pack + [card] + rest, whole)
+}
+
+proof fn different_prices_are_different_puzzles(cards: [Puzzle]) {
+  require cards.all_distinct(card => card.price)
+  claim are_different(cards)
+
+  prove every a in cards {
+    every b in cards {
+      if shape_text(a.solutions[0]) == shape_text(b.solutions[0]) { a.price == b.price }
+    }
+  } by {
+    an_answer_has_one_price(a, b)
+  }
 }

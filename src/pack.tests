@@ -8,7 +8,7 @@ import ./shape { shape }
 fn grades(pack: [Puzzle]) -> List<Int> { pack.map(each => Int(each.grade())) }
 
 fn are_different(pack: [Puzzle]) -> Bool {
-  Set.of(pack.map(each => (each.tags, each.price))).size == pack.size
+  Set.of(pack.map(each => shape(each.solutions[0]))).size == pack.size
 }
 
 test "a pack has each grade equally often, from easy to hard" {

@@ -2,7 +2,7 @@
 import ./expression { Expression }
 import ./grade { Grade, effort, grade_of, needs_only }
 import ./limits { Limits, are_in_reach }
-import ./rearrangement { is_rearrangement }
+import ./rearrangement { is_rearrangement, rearranging_keeps_the_value }
 import ./search { is_allowed }
 import ./shape { shape, shape_text, shapes_match_rearrangements }
 
@@ -37,6 +37,16 @@ pub type Puzzle {
     if is_solution(written, @tags, @limits, @price) { grade_of(@solutions[0]) <= grade_of(written) }
   }
 
+  // Ways that are equally easy always come in the same order, so a puzzle has just one Way 1.
+  claim ways_in_order(@tags, @limits, @price) == @solutions
+
+// Only the claim above calls this. It's optional so that proofs needn't assume that a search ends.
+fn ways_in_order(tags: [Int], limits: Limits, price: Int) -> List<Expression>? {
+  if tags.any(tag => tag < 1 or not limits.reaches(tag)) { return none }
+  all_ways = search.expressions(tags, limits) catch _ { return none }
+  easiest_of_each_shape(all_ways.filter(way => way.value() == price))
+}
+
 spec fn is_listed(written: Expression, solutions: [Expression]) -> Bool {
   any listed in solutions { is_rearrangement(listed, written) }
 }
@@ -59,29 +69,25 @@ pub fn Puzzle.grade(self) -> Grade {
   grade_of(@solutions[0])
 }
 
-// The number of ways and the grade follow from the tags, the limits and the price, whoever works
-// them out.
-pub proof fn ways_and_grade_are_fixed(a: Puzzle, b: Puzzle) {
-  require a.tags == b.tags, a.limits == b.limits, a.price == b.price
-  claim a.solutions.size == b.solutions.size and a.grade() == b.grade()
+// Two puzzles have the same answer just when one's Way 1 is a rearrangement of the other's.
+pub fn Puzzle.answer(self) -> Text {
+  claim result == shape_text(@solutions[0])
 
-  has_no_more_ways(a, b)
-  has_no_more_ways(b, a)
+  shape(@solutions[0])
 }
 
-proof fn has_no_more_ways(a: Puzzle, b: Puzzle) {
+pub proof fn an_answer_has_one_price(a: Puzzle, b: Puzzle) {
+  require shape_text(a.solutions[0]) == shape_text(b.solutions[0])
+  claim a.price == b.price
+
+  shapes_match_rearrangements(a.solutions[0], b.solutions[0])
+  rearranging_keeps_the_value(a.solutions[0], b.solutions[0])
+}
+
+// The ways and the grade follow from the tags, the limits and the price, whoever works them out.
+pub proof fn ways_and_grade_are_fixed(a: Puzzle, b: Puzzle) {
   require a.tags == b.tags, a.limits == b.limits, a.price == b.price
-  claim a.solutions.size <= b.solutions.size
-
-  prove every ours in a.solutions {
-    every other in a.solutions + b.solutions {
-      is_rearrangement(other, ours) == (shape_text(other) == shape_text(ours))
-    }
-  } by {
-    shapes_match_rearrangements(other, ours)
-  }
-
-  pigeonhole(a.solutions, way => shape_text(way), b.solutions.map(way => shape_text(way)))
+  claim a.solutions == b.solutions and a.grade() == b.grade()
 }
 
 // Returns a puzzle for each price from `low` to `high` that the tags can make, in no set order.
@@ -103,9 +109,12 @@ pub fn puzzles_between(tags: Tags, limits: Limits, low: Int, high: Int) -> List<
     }
   }
 
-  in_range = search.expressions(tags, limits).filter(found => low <= found.value() <= high)
+  all_ways = search.expressions(tags, limits)
+  in_range = all_ways.filter(found => low <= found.value() <= high)
   var puzzles = List<Puzzle>()
   for price, ways in in_range.group_by(found => found.value()) {
+    prove ways == in_range.filter(way => way.value() == price)
+    proof range_keeps_the_order(all_ways, low, price, high)
     prove every way in ways { is_solution(way, tags, limits, price) }
     prove every written: Expression {
       if is_solution(written, tags, limits, price) { ways.has(written) }
@@ -115,6 +124,12 @@ pub fn puzzles_between(tags: Tags, limits: Limits, low: Int, high: Int) -> List<
   }
 
   puzzles
+}
+
+proof fn range_keeps_the_order(ways: [Expression], low: Int, price: Int, high: Int) {
+  require low <= price <= high
+  claim ways.filter(way => low <= way.value() <= high).filter(way => way.value() == price)
+    == ways.filter(way => way.value() == price)
 }
 
 // Returns none if the tags can't make the price within the limits.

@@ -2,7 +2,7 @@
 // `shape`, which is proved to agree with it.
 part proofs/rearrangement
 
-import ./expression { Expression, Operation }
+import ./expression { Expression, Operation, is_legal }
 import ./search { tags_in }
 
 // A part of a sum or a product, and what's done with it.
@@ -78,6 +78,19 @@ pub proof fn rearranging_keeps_the_tags(a: Expression, b: Expression) {
       terms_have_the_tags(tag, a)
       terms_have_the_tags(tag, b)  // Neither side loses a tag by being split into terms.
     }
+  }
+}
+
+// Ways to make different prices are never rearrangements of each other.
+pub proof fn rearranging_keeps_the_value(a: Expression, b: Expression) {
+  require is_rearrangement(a, b), is_legal(a), is_legal(b)
+  decreases 2 * node_count(a)
+  claim a.value() == b.value()
+
+  if a is :step(_, _, _, _) and b is :step(_, _, _, _) {
+    terms_make_the_value(a)
+    terms_make_the_value(b)
+    partners_have_the_same_values(terms(a), terms(b))
   }
 }
 

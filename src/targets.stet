@@ -87,6 +87,7 @@ pub fn targets(tags: Tags, wishes: Wishes) -> List<Puzzle> {
     ways_and_grade_are_fixed(possible, each)
   }
 
+  prove has_every_target(found, tags, wishes)  // This is quicker to prove before the sort.
   found.sort_by(each => (each.grade(), each.price))
   found
 }
