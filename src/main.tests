@@ -372,6 +372,34 @@ test "a wrong limit is refused by name, and nothing is saved" with scenarios {
   })
 }
 
+fn given_twice(option: Str, example: Str) -> CommandResult {
+  advice = "Give one list with commas, as in {option} {example}"
+  refusal(2, "{option} was given more than once. {advice} (see --help)")
+}
+
+fn tag_after_tables() -> CommandResult {
+  advice = "Give one list with commas, as in --tables 2,5,10. Tags can go before --tables"
+  refusal(2, "a number follows the value of --tables. {advice} (see --help)")
+}
+
+test "a list in pieces is refused, and nothing is saved" with scenarios {
+  with_tool(() => {
+    expect run_command("cards --tables 2 3 4 5 10 -o week") == tag_after_tables()
+    expect run_command("cards --tables 2 --tables 5 --tables 10 -o week")
+      == given_twice("--tables", "2,5,10")
+    expect run_command("targets 2 3 7 --ops add --ops subtract")
+      == given_twice("--ops", "add,subtract")
+    main_host().edit_disk(disk => { expect disk.files.is_empty() })
+  })
+}
+
+test "other options can be repeated, and tags can follow them" with scenarios {
+  with_tool(() => {
+    expect run_command("solve --tables 3 --price 8 --price 23 2 3 7")
+      == CommandResult { stdout: "23 from 2 3 7: 1 way, grade 3\n  grade 3  2 + 3 × 7\n" }
+  })
+}
+
 test "a given tag or price can't be above --up-to, but --max-price can" with scenarios {
   with_tool(() => {
     expect run_command("targets 3 8 25 --up-to 20")
