@@ -400,6 +400,70 @@ test "other options can be repeated, and tags can follow them" with scenarios {
   })
 }
 
+type Kind = tag | ops | tables | other
+
+table Piece     | words: Str           | kind: Kind {
+  tag           | "3"                  | :tag
+  signed_tag    | "+4"                 | :tag
+  ops           | "--ops add,multiply" | :ops
+  joined_ops    | "--ops=subtract"     | :ops
+  tables        | "--tables 2-3,10"    | :tables
+  joined_tables | "--tables=4"         | :tables
+  other         | "--up-to 30"         | :other
+}
+
+type Pieces = List<Piece> where it.size <= 8
+
+test "a command takes each list whole, or refuses it" (pieces: Pieces) with scenarios {
+  set_time_limit(120s)
+  line = pieces.map(piece => piece.words).join(" ")
+  tags_first = pieces.sorted_by(piece => piece.kind != :tag).map(piece => piece.words).join(" ")
+  var refusals = List<CommandResult>()
+  for at, piece in pieces {
+    if at > 0 and pieces[at - 1].kind == :tables and piece.kind == :tag {
+      refusals.push(tag_after_tables())
+    }
+  }
+
+  if pieces.count(piece => piece.kind == :ops) > 1 {
+    refusals.push(given_twice("--ops", "add,subtract"))
+  }
+
+  if pieces.count(piece => piece.kind == :tables) > 1 {
+    refusals.push(given_twice("--tables", "2,5,10"))
+  }
+
+  with_tool(() => {
+    for command in ["solve -p 12 -o week", "targets", "cards -n 1 --seed 1 -o week"] {
+      expected = refusals.first() else run_command("{command} {tags_first}")
+      expect run_command("{command} {line}") == expected
+      expect expected.stderr.contains("with commas") == (refusals.size > 0)
+    }
+
+    main_host().edit_disk(disk => { expect refusals.is_empty() or disk.files.is_empty() })
+  })
+}
+
+test "a list in pieces is named as the fault, even if it also breaks another rule" with scenarios {
+  with_tool(() => {
+    for tables in ["2 3 4 5 6 8 10", "2 5,10", "2 3-5", "2, 5, 10", "2 5 --deal 3"] {
+      expect run_command("cards --tables {tables} -o week") == tag_after_tables()
+    }
+
+    expect run_command("cards --ops multiply --ops add --tables 2 -o week")
+      == given_twice("--ops", "add,subtract")
+  })
+}
+
+test "what only looks like a list in pieces isn't refused as one" with scenarios {
+  with_tool(() => {
+    expect run_command("targets --tables 3 -- 2 3 7") == run_command("targets 2 3 7 --tables 3")
+    expect run_command("cards --tables 2 3 --help") == run_command("cards --help")
+    expect run_command("cards --ops add --out=--ops").exit_code == 0
+    expect run_command("cards --tables --up-to 20 -o week").stderr.contains("needs a value")
+  })
+}
+
 test "a given tag or price can't be above --up-to, but --max-price can" with scenarios {
   with_tool(() => {
     expect run_command("targets 3 8 25 --up-to 20")
