@@ -27,7 +27,9 @@
 - A way counts, once, if any arrangement of it keeps all the limits at every step. So `--ops subtract` allows `9 − (5 − 2)`.
 - Each solution is shown in the arrangement with the fewest brackets, and then the smallest results along the way, among those that keep the limits.
 - `--tables 2-12` is still a limit, since it rules out `13 × 2`. It rules out `1 × 1` and `1 ÷ 1` too, as there's no 1 table.
-- A list has no spaces, and a range may be one table, as in `5-5`. If a limit is given twice, the last one counts, as with any option.
+- A list has no spaces, and a range may be one table, as in `5-5`.
+- If an option other than `--ops` and `--tables` is given twice, the last one counts.
+- A list in pieces is reported ahead of any other wrong argument, though `--help` still works. `--tables 2 5,10` counts as one. `--tables 2 -- 3 4` doesn't.
 - `--max-price` may be above `--up-to`. A high `--up-to` doesn't raise the default highest price.
 - `targets` and `cards` leave out a price that's on a tag or one step away within the limits. With just two tags, one step is allowed. `solve` takes any price.
 - Tags are dealt from 2 to 12, 15, 20 and 25, leaving out those above `--up-to`, with no repeats on a card.

@@ -37,6 +37,10 @@ For a young class that adds and subtracts up to 20:
 | `--up-to 20` | No tag, step result or price above 20. Higher tags aren't dealt. With no `--min-price`, an `--up-to` of 10 or less makes the lowest price 1. |
 | `--tables 2-5,10` | A multiplication needs one of its numbers in the list, and the other at most 12. A division has to undo one of those, so the 5 table allows `20 ÷ 4` and `20 ÷ 5`. Tables run from 2 to 12. |
 
+Give each list once, with commas. Every command refuses these, with exit code 2 and nothing saved:
+- `--ops` or `--tables` given more than once.
+- A tag straight after the value of `--tables`, as in `--tables 2 3 4` or `--tables=2 3 4`. Tags can go anywhere else, such as before `--tables`.
+
 The limits become the puzzle's rules, and are printed on its card and key. An answer that breaks one isn't a solution, so the number of ways, the grade and "one step away" all go by the solutions that keep them. A way counts if any arrangement of it does:
 
     $ ./asking-price solve 4 8 10 --price 5 --up-to 20

@@ -7,6 +7,7 @@ import ./clue
 import ./dealing { HandSize, is_hand }
 import ./expression { TooLarge }
 import ./limits { Limits, are_in_reach, is_in_reach, no_limits }
+import ./lists
 import ./notice { Notice }
 import ./pack { are_different, is_in, keeps_up }
 import ./puzzle { Positive, Puzzle, Tags, max_tags }
@@ -205,6 +206,21 @@ fn make_cards(tags: TagsOrNone, options: Cards, asked: Request, limits: Limits, 
   if support.clue { explain_missing_clues(chosen) }
 }
 
+fn read_command() -> Command {
+  claim if succeeds {
+    any cli.read<Command>(_, _, _, _, _) returned given { identical(given, result) }
+  }
+
+  arguments = Env.args().map(argument => argument.text())
+  command = cli.read<Command>("asking-price") catch e {
+    lists.check_whole(arguments)  // A list in pieces may be the cause, as of too many tags.
+    fail e
+  }
+
+  lists.check_whole(arguments)
+  command
+}
+
 fn run(command: Command) {
   match command {
     :solve(tags, options, limits, support) => solve(tags, options, limits, support)
@@ -221,24 +237,22 @@ fn report_error(exit_code: u8, message: Str) -> u8 {
 fn main() -> u8 {
   // Each command gets the request and the limits just as they were read.
   claim before solve(tags, options, limits, support) {
-    any cli.read<Command>(_, _, _, _, _) returned given {
+    any read_command() returned given {
       identical(given, Command.solve(tags, options, limits, support))
     }
   }
 
   claim before list_targets(tags, asked, limits) {
-    any cli.read<Command>(_, _, _, _, _) returned given {
-      identical(given, Command.targets(tags, asked, limits))
-    }
+    any read_command() returned given { identical(given, Command.targets(tags, asked, limits)) }
   }
 
   claim before make_cards(tags, options, asked, limits, support) {
-    any cli.read<Command>(_, _, _, _, _) returned given {
+    any read_command() returned given {
       identical(given, Command.cards(tags, options, asked, limits, support))
     }
   }
 
-  command = cli.read<Command>("asking-price") catch e { return cli.report(e) }
+  command = read_command() catch e { return cli.report(e) }
   run(command) catch failure {
     return match failure {
       NoPuzzle(e) => report_error(1, e.message)

@@ -378,7 +378,7 @@ fn given_twice(option: Str, example: Str) -> CommandResult {
 }
 
 fn tag_after_tables() -> CommandResult {
-  advice = "Give one list with commas, as in --tables 2,5,10. Tags can go before --tables"
+  advice = "Give one list with commas, as in --tables 2,5,10. Any tags can go before --tables"
   refusal(2, "a number follows the value of --tables. {advice} (see --help)")
 }
 
