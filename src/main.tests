@@ -480,13 +480,20 @@ test "a given tag or price can't be above --up-to, but --max-price can" with sce
   })
 }
 
-test "limits that leave no puzzle aren't a wrong argument" with scenarios {
+test "limits that leave no puzzle aren't a wrong argument, but are named" with scenarios {
+  hint = "{widening_hint}. You could also loosen"
   with_tool(() => {
     expect run_command("targets 2 3 7 --ops add --grade 3")
-      == refusal(1, "no price fits. {widening_hint}")
-    for options in ["--up-to 1", "--up-to 4", "--ops add,subtract --grade 3"] {
+      == refusal(1, "no price fits. {hint} --grade, --ops")
+    expect run_command("targets 2 3 4 --tables 2 --up-to 4 --ops add,subtract,multiply,divide")
+      == refusal(1, "no price fits. {hint} --up-to, --tables")
+    for (options, named) in [
+      ("--up-to 1", "--up-to"),
+      ("--up-to 4", "--up-to"),
+      ("--ops add,subtract --grade 3", "--grade, --ops"),
+    ] {
       expect run_command("cards {options} -o week")
-        == refusal(1, "found 0 of 5 cards, so nothing was saved. {widening_hint}")
+        == refusal(1, "found 0 of 5 cards, so nothing was saved. {hint} {named}")
     }
   })
 }
