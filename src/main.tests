@@ -498,6 +498,33 @@ test "limits that leave no puzzle aren't a wrong argument, but are named" with s
   })
 }
 
+test "the advice names just the options that are in force, in a fixed order" with scenarios {
+  set_time_limit(120s)
+  given = [
+    each(("", ""), ("-g 3", "--grade")),
+    each(
+      ("", ""),
+      ("--ops divide,multiply,subtract,add", ""),
+      ("--ops add,multiply,divide", "--ops"),
+    ),
+    each(("", ""), ("--up-to 1000", "--up-to")),
+    each(("", ""), ("--tables 2-12", "--tables")),
+  ]
+  options = given.reversed().map(option => option.0).join(" ")
+  named = given.map(option => option.1).filter(name => name != "")
+  ending = if named.is_empty() { "" } else { ". You could also loosen {named.join(", ")}" }
+  with_tool(() => {
+    expect run_command("targets 5 {options}")
+      == refusal(1, "no price fits. {widening_hint}{ending}")
+    expect run_command("cards 5 {options} -o week")
+      == refusal(1, "found 0 of 5 cards, so nothing was saved. {widening_hint}{ending}")
+    expect run_command("cards 3 4 {options} -o week") == refusal(
+      1,
+      "found 1 of 5 cards, so nothing was saved. {widening_hint}, or a lower --count{ending}",
+    )
+  })
+}
+
 test "the help explains the limits, with an example for a young class" with scenarios {
   command = each("solve", "targets", "cards")
   with_tool(() => {
