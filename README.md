@@ -51,6 +51,8 @@ Grades keep their numbers, so with `--ops add,multiply`, needing × is still gra
 
 A tag, `--price` or `--min-price` above `--up-to` is refused, and so is `--tables` when neither × nor ÷ is allowed.
 
+If a pack is short, or `targets` finds no price, the advice names those of `--grade`, `--ops`, `--up-to` and `--tables` that are in force. It doesn't work out which is to blame.
+
 ## Give a clue to pupils who are stuck
 
 `cards` and `solve` take `--clue`, which puts the first step of the key's Way 1 on the card, without its result. That's the leftmost step whose two numbers are both tags. `solve` also prints it as its last line, to read aloud:

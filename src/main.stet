@@ -65,6 +65,17 @@ data NoPuzzle { message: Text }
 
 const widening_hint = "Try other tags, a higher --max-ways or a wider range of prices"
 
+// Ends the message by naming each option in force that may be in the way.
+fn too_few(message: Str, wishes: Wishes) -> NoPuzzle {
+  var in_force = List<Text>()
+  if wishes.grade is not none { in_force.push("--grade") }
+  if wishes.limits.ops.is_limit() { in_force.push("--ops") }
+  if wishes.limits.up_to is not none { in_force.push("--up-to") }
+  if wishes.limits.tables is not none { in_force.push("--tables") }
+  if in_force.is_empty() { return NoPuzzle { message } }
+  NoPuzzle { message: "{message}. You could also loosen {in_force.join(", ")}" }
+}
+
 fn print(text: Str) { io.with_stdout(add => add(text)) }
 
 // Refuses a tag or a price that's above --up-to. `option` is the one that gave the price.
@@ -122,8 +133,9 @@ fn list_targets(tags: Tags, asked: Request, limits: Limits) {
   }
 
   check_reach(tags, asked.min_price, "--min-price", limits)
-  found = targets.targets(tags.sorted(), asked.wishes(limits))
-  if found.is_empty() { fail NoPuzzle { message: "no price fits. {widening_hint}" } }
+  wanted = asked.wishes(limits)
+  found = targets.targets(tags.sorted(), wanted)
+  if found.is_empty() { fail too_few("no price fits. {widening_hint}", wanted) }
   print(report.targets(found))
 }
 
@@ -193,11 +205,12 @@ fn make_cards(tags: TagsOrNone, options: Cards, asked: Request, limits: Limits, 
 
   check_reach(tags, asked.min_price, "--min-price", limits)
   seed = options.seed else Random.below(1_000_000)
-  chosen = choose_pack(tags, options, asked.wishes(limits), seed)
+  wanted = asked.wishes(limits)
+  chosen = choose_pack(tags, options, wanted, seed)
   if chosen.size < options.count {
     shortfall = "found {chosen.size} of {options.count.with_noun("card", "cards")}"
     hint = if chosen.is_empty() { widening_hint } else { "{widening_hint}, or a lower --count" }
-    fail NoPuzzle { message: "{shortfall}, so nothing was saved. {hint}" }
+    fail too_few("{shortfall}, so nothing was saved. {hint}", wanted)
   }
 
   folder = options.out.path()

@@ -224,8 +224,9 @@ test "cards uses prices with as many ways as the request allows" with scenarios 
   with_tool(() => {
     expect run_command("cards 2 3 7 --min-price 8 --max-price 13 -n 4 --seed 1 -o week")
       == CommandResult { stdout: expected }
+    hint = "{widening_hint}, or a lower --count. You could also loosen --grade"
     expect run_command("cards -g 2 --min-price 55 --max-price 55 --max-ways 4 -n 3 -o week")
-      == refusal(1, "found 2 of 3 cards, so nothing was saved. {widening_hint}, or a lower --count")
+      == refusal(1, "found 2 of 3 cards, so nothing was saved. {hint}")
   })
 }
 
