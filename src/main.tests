@@ -197,6 +197,24 @@ test "the seed that's printed repeats a deal, and another seed doesn't" with sce
   })
 }
 
+fn seed_line(seed: Int) -> Text {
+  "asking-price: to finish this pack, run the command again with --seed {seed}\n"
+}
+
+test "a pack that fails partway gives its seed" with scenarios {
+  blocked = "week/grade3-71-from-3-9-10-11.key.svg"
+  with_tool(() => {
+    write_file("{blocked}/notes.txt", "in the way\n")
+    expect run_command("cards --seed 7 -o week") == CommandResult {
+      exit_code: 3,
+      stderr: "asking-price: \"{blocked}\": it's a folder\n{seed_line(7)}",
+    }
+
+    expect read_file("week/grade2-19-from-8-9-12-20.card.svg") is not none
+    expect read_file("week/grade3-71-from-3-9-10-11.card.svg") is none
+  })
+}
+
 test "cards saves nothing if it can't make them all" with scenarios {
   with_tool(() => {
     expect run_command("cards 12 3 -n 3 -o week")
