@@ -215,6 +215,37 @@ test "a pack that fails partway gives its seed" with scenarios {
   })
 }
 
+test "however the disk fails, the seed that's given finishes the same pack" with scenarios {
+  set_time_limit(120s)
+  command = "cards 3 4 5 -n 2 -o week"
+  with_tool(() => {
+    ended = simulate(() => run_command(command))
+    if ended.exit_code is 0 | 137 { return }  // A run that's killed can't say anything.
+
+    seed = ended.stderr.words().last()?.to_int() else panic("no seed was given")
+    expect ended.exit_code == 3 and ended.stderr.ends_with(seed_line(seed))
+
+    finished = run_command("{command}-again --seed {seed}")
+    expect finished.exit_code == 0
+    main_host().edit_disk(
+      disk => for path, _ in disk.files {
+        if path.ends_with(".key.svg") {
+          expect finished.stdout.contains((path.cut_last('/').1 else path).trim_suffix("key.svg"))
+        }
+      }
+    )
+  })
+}
+
+test "the seed is given if the table's reader has gone" with scenarios {
+  with_tool(() => {
+    process = start_command("cards --seed 7 -o week")
+    process.close_output()
+    expect process.wait_for_exit(1m) == 141
+    expect process.stderr().ends_with(seed_line(7))
+  })
+}
+
 test "cards saves nothing if it can't make them all" with scenarios {
   with_tool(() => {
     expect run_command("cards 12 3 -n 3 -o week")
