@@ -18,6 +18,7 @@
 12. A clue is a step of the easiest way on that card's key, so a pupil who follows it can reach the price within the card's limits.
 13. Asking for clues never changes which puzzles a seed gives.
 14. No two cards in a pack have the same Way 1, however it's arranged.
+15. The teacher is always told the seed of a pack that couldn't be saved.
 
 ## Other rules
 - Differences and quotients count as parts of sums and products. So `9 − (5 − 2)`, `9 + 2 − 5` and `9 − 5 + 2` are one solution, and so are `12 ÷ (6 ÷ 3)` and `12 × 3 ÷ 6`. But `2 + 2` and `2 × 2` are two, as are `7 × 1` and `7 ÷ 1`.
@@ -37,6 +38,7 @@
 - Only Way 1 decides whether two cards are the same puzzle. One card's Way 1 may be another's Way 2.
 - The "few hands fit" notice goes by the clock, so a deal that's only slow because of a large `--count` prints it too.
 - If `cards` can't find as many as were asked for, it saves none. If saving fails partway, the earlier files stay.
+- An unfinished pack's seed has its own line, after the error. It's also given if the table's reader has gone, and the exit code is then 141, as for any command. A run that's ended by a signal, such as Ctrl-C, gives no seed.
 - Files are named for their grade, price, tags, limits and clue, so a later run into the same folder never replaces a different puzzle, or the other version of the same one.
 - A card names only the allowed signs, and has no hint if none of its grade's is allowed. That only happens when `solve` is given a price that's on a tag.
 - A card has no clue if its easiest way has fewer than two steps. It's then the plain card, under the plain name, and the command says why on standard error and succeeds.

@@ -104,7 +104,7 @@ A price has the grade of its easiest solution, which a card shows as stars.
 | 3 | + − × |
 | 4 | + − × ÷ |
 
-The exit code is 1 if there's no such puzzle, 2 for a wrong argument, and 3 if the output can't be saved.
+The exit code is 1 if there's no such puzzle, 2 for a wrong argument, and 3 if the output can't be saved. If `cards` has chosen its pack and then can't save it or print its table, it gives the seed on standard error, so that you can finish the same pack.
 
 ## What's proved
 
@@ -141,6 +141,7 @@ The exit code is 1 if there's no such puzzle, 2 for a wrong argument, and 3 if t
 **Saving**
 - A card is saved only after the same puzzle's key has been saved in the same folder. Each file holds that puzzle's own card or key, and the two names differ only in their endings.
 - `cards` saves nothing unless it found the whole pack, and saves only puzzles from that pack.
+- If `cards` ends with an error after it has chosen a whole pack, it reports the seed that chose it. The words of that line are only tested.
 
 ## Where the proofs stop
 

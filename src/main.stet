@@ -63,6 +63,9 @@ Solve is cli.Cli { price as "-p --price N", out as "-o --out FOLDER" }
 // The request was valid, but there's no such puzzle.
 data NoPuzzle { message: Text }
 
+// A whole pack was chosen, but it couldn't be saved, or its table couldn't be printed.
+data Unfinished { cause: io.Error, seed: Int }
+
 const widening_hint = "Try other tags, a higher --max-ways or a wider range of prices"
 
 // Ends the message by naming each option in force that may be in the way.
@@ -180,6 +183,13 @@ fn choose_pack(tags: TagsOrNone, options: Cards, wishes: Wishes, seed: Int) -> L
   pack.from_tags(tags.sorted(), wishes, options.count, edit rng)
 }
 
+fn save_pack(folder: Path, chosen: [Puzzle], seed: Int, support: Support) {
+  saved = chosen.map(each => (each, saving.save(folder, each, support.clue)))
+
+  // If the reader has gone, `print` would end the program before the seed could be given.
+  io.write_stdout(report.cards(saved, seed))
+}
+
 fn make_cards(tags: TagsOrNone, options: Cards, asked: Request, limits: Limits, support: Support) {
   claim before saving.save(_, card, _) { asked.allows(card.price) and card.limits == limits }
   claim before saving.save(_, _, wants_clue) { wants_clue == support.clue }
@@ -213,9 +223,10 @@ fn make_cards(tags: TagsOrNone, options: Cards, asked: Request, limits: Limits, 
     fail too_few("{shortfall}, so nothing was saved. {hint}", wanted)
   }
 
-  folder = options.out.path()
-  saved = chosen.map(each => (each, saving.save(folder, each, support.clue)))
-  print(report.cards(saved, seed))
+  save_pack(options.out.path(), chosen, seed, support) catch cause {
+    fail Unfinished { cause, seed }
+  }
+
   if support.clue { explain_missing_clues(chosen) }
 }
 
@@ -247,7 +258,23 @@ fn report_error(exit_code: u8, message: Str) -> u8 {
   io.report(exit_code, "asking-price: {system.unquoted_line(message)}")
 }
 
+fn give_seed(seed: Int) {
+  Log.line("asking-price: to finish this pack, run the command again with --seed {seed}")
+}
+
+fn report_unfinished(failure: Unfinished) -> u8 {
+  // Every command ends with 141 if its reader has gone.
+  exit_code = report_error(if failure.cause.reason is :closed { 141 } else { 3 }, "{failure.cause}")
+  give_seed(failure.seed)
+  exit_code
+}
+
 fn main() -> u8 {
+  // Once a whole pack has been chosen, the command doesn't fail without giving that pack's seed.
+  claim after choose_pack(_, options, _, seed) returned chosen {
+    chosen.size < options.count or result == 0 or give_seed(seed) called
+  }
+
   // Each command gets the request and the limits just as they were read.
   claim before solve(tags, options, limits, support) {
     any read_command() returned given {
@@ -269,6 +296,7 @@ fn main() -> u8 {
   run(command) catch failure {
     return match failure {
       NoPuzzle(e) => report_error(1, e.message)
+      Unfinished(e) => report_unfinished(e)
       cli.Error(e) => cli.report(e)
       TooLarge(_) => report_error(2, "the tags are too large: a step passes {Int.max_value()}")
       io.Error(e) => report_error(3, "{e}")

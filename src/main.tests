@@ -220,7 +220,7 @@ test "however the disk fails, the seed that's given finishes the same pack" with
   command = "cards 3 4 5 -n 2 -o week"
   with_tool(() => {
     ended = simulate(() => run_command(command))
-    if ended.exit_code is 0 | 137 { return }  // A run that's killed can't say anything.
+    if ended.exit_code is 0 | 137 | 143 { return }  // It finished, or a signal ended it.
 
     seed = ended.stderr.words().last()?.to_int() else panic("no seed was given")
     expect ended.exit_code == 3 and ended.stderr.ends_with(seed_line(seed))
