@@ -14,7 +14,7 @@ fn deal_slowly() -> u8 {
 }
 
 test "a deal is silent for two seconds, and then says once that it's slow" with scenarios {
-  said = CommandResult { stderr: "asking-price: few hands fit, so this may take a minute or two\n" }
+  said = CommandResult { stderr: "asking-price: still dealing, which may take a minute or two\n" }
   scenarios.run(deal_slowly, autostart: false, () => {
     expect run_command("19") == CommandResult {}
     expect run_command("21") == said

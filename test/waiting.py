@@ -5,7 +5,7 @@ import select
 import subprocess
 from itertools import combinations
 
-NOTICE = "asking-price: few hands fit, so this may take a minute or two\n"
+NOTICE = "asking-price: still dealing, which may take a minute or two\n"
 
 
 def command(options):
