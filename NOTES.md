@@ -36,7 +36,6 @@
 - Tags are dealt from 2 to 12, 15, 20 and 25, leaving out those above `--up-to`, with no repeats on a card.
 - In a pack, the grades take turns, and the others fill in for one that runs out. When dealing, a grade has only run out once no hand has a new Way 1 for it, so the seed never decides whether a pack can be made.
 - Only Way 1 decides whether two cards are the same puzzle. One card's Way 1 may be another's Way 2.
-- The "few hands fit" notice goes by the clock, so a deal that's only slow because of a large `--count` prints it too.
 - If `cards` can't find as many as were asked for, it saves none. If saving fails partway, the earlier files stay.
 - An unfinished pack's seed has its own line, after the error. It's also given if the table's reader has gone, and the exit code is then 141, as for any command. A run that's ended by a signal, such as Ctrl-C, gives no seed.
 - Files are named for their grade, price, tags, limits and clue, so a later run into the same folder never replaces a different puzzle, or the other version of the same one.

@@ -9,6 +9,6 @@ pub fn Notice.new() -> Notice { Notice { due: Clock.monotonic() + quiet_time } }
 
 pub fn Notice.print_if_due(edit self) {
   if @is_printed or Clock.monotonic() < @due { return }
-  io.print_error("asking-price: few hands fit, so this may take a minute or two")
+  io.print_error("asking-price: still dealing, which may take a minute or two")
   @is_printed = true
 }
