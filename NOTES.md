@@ -1,8 +1,5 @@
 # Notes
 
-## Open questions
-- What should `--clue` put on a card whose easiest way is a single step, as on every card that `cards` makes from two tags? "Start with 3 + 12." is the whole answer to 15, which rule 7 forbids. For now that card has no clue.
-
 ## Rules that must always hold
 1. Every answer on a key really makes the price, and uses each tag at most once.
 2. Every step comes to a positive whole number.

@@ -155,8 +155,8 @@ The exit code is 1 if there's no such puzzle, 2 for a wrong argument, and 3 if t
 - Which numbers are in the deck, that hands vary from card to card, and that a seed repeats a pack.
 - That ordinary deals take at most ten seconds, that slow ones say so within five, and that quick ones are silent. The ordinary ones include five cards of four tags under a range of limits, and `--deal 5 --ops add,subtract --up-to 50`.
 - That ways, targets and packs go from easy to hard, and that each way is shown in the arrangement that reads best.
-- The options, the exit codes and the printed text, and that a written way reads back as the same steps.
+- The options, the refusal of a list in pieces, the exit codes and the printed text, and that a written way reads back as the same steps.
 - A card's stars and all of its words, at every grade and for different numbers of ways, so that it gives no answer away. For sample puzzles, a script checks that the sign, tags, stars and words stay on the card and clear of each other, even with every limit at its longest.
 - That only a way of fewer than two steps leaves a card without its clue, and that a clue is the step that a teacher would read off the written way. For sample puzzles, a script compares the card's clue with the key's first tree, and checks its size, the layout with it, and that the key and the card's other words are the same.
 - Keys, for sample puzzles with from one way to hundreds. A script follows each tree's lines, redoes its arithmetic, and compares it with the way written under it and with the panel's stars. It reads the limits off the card, and checks the key's heading and every step against them. It checks that trees stay inside their panels, that each panel is whole on one sheet, and that no sheet is blank. Widths of text are estimated, since the viewer chooses the font.
-- That a crash, a failing disk or a power cut leaves no card without its whole key. These are simulated.
+- That a crash, a failing disk or a power cut leaves no card without its whole key, and that the seed given after a failed save finishes the same pack. These are simulated.
