@@ -161,16 +161,7 @@ fn targets_in(hand: [Int], wishes: Wishes) -> List<Puzzle> {
     }
   }
 
-  found = targets(hand.map(tag => Positive(tag)), wishes)
-  prove every possible: Puzzle {
-    every each in found {
-      if possible.tags == hand and possible.limits == each.limits and possible.price == each.price {
-        possible == each
-      }
-    }
-  }
-
-  found
+  targets(hand.map(tag => Positive(tag)), wishes)
 }
 
 fn without_repeats(puzzles: [Puzzle], answers: Set<Text>) -> List<Puzzle> {

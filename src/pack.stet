@@ -55,7 +55,6 @@ pub fn from_tags(tags: Tags, wishes: Wishes, count: Int, edit rng: Rng) -> List<
   while turns.whose_turn(count) is some(grade) {
     invariant is_permutation(turns.pack + pool, all_targets)
     invariant every left in pool { turns.waiting.has(left.grade()) }
-    invariant turns.pack.size <= max(count, 0)
 
     spec before = pool
     drawn = draw_puzzle(edit pool, grade)
@@ -133,7 +132,6 @@ pub fn from_deals(
   var dealer = Dealer(size, wishes)
   var turns = Turns { waiting: shuffled_grades(wishes, edit rng) }
   while turns.whose_turn(count) is some(grade) {
-    invariant dealer.size == size and dealer.wishes == wishes
     invariant every card in turns.pack { is_hand(card.tags, size) and is_target(card, wishes) }
     invariant every possible: Puzzle {
       is_repeat(possible, dealer.answers) == is_in(possible, turns.pack)

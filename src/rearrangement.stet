@@ -89,7 +89,7 @@ pub proof fn rearranging_keeps_the_value(a: Expression, b: Expression) {
 
   if a is :step(_, _, _, _) and b is :step(_, _, _, _) {
     terms_make_the_value(a)
-    terms_make_the_value(b)
+    terms_make_the_value(b)  // Each side's value follows from its terms.
     partners_have_the_same_values(terms(a), terms(b))
   }
 }

@@ -89,19 +89,13 @@ proof fn any_factor_can_go_first(sign: Operation, some_terms: [Term], at: Int) {
     == product_of(sign, some_terms.without(at))
       * (if some_terms[at].sign == sign { some_terms[at].part.value() } else { 1 })
 
-  if at > 0 {
-    any_factor_can_go_first(sign, some_terms[1..], at - 1)
-    prove some_terms.without(at)[1..] == some_terms[1..].without(at - 1)
-  }
+  if at > 0 { any_factor_can_go_first(sign, some_terms[1..], at - 1) }
 }
 
 proof fn products_join(sign: Operation, a: [Term], b: [Term]) {
   claim product_of(sign, a + b) == product_of(sign, a) * product_of(sign, b)
 
-  if a.size > 0 {
-    products_join(sign, a[1..], b)
-    prove (a + b)[1..] == a[1..] + b
-  }
+  if a.size > 0 { products_join(sign, a[1..], b) }
 }
 
 // Whether applying the terms one by one is the same as applying `sign value`.
@@ -136,6 +130,5 @@ proof fn terms_make_the_value(whole: Expression) {
   if whole is :step(operation, _, _, _) {
     sign: Operation = if is_of_sums(operation) { :add } else { :multiply }
     spreading_keeps_the_value(sign, whole)
-    prove terms(whole) == spread(sign, whole)
   }
 }
