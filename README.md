@@ -141,7 +141,7 @@ The exit code is 1 if there's no such puzzle, 2 for a wrong argument, and 3 if t
 **Saving**
 - A card is saved only after the same puzzle's key has been saved in the same folder. Each file holds that puzzle's own card or key, and the two names differ only in their endings.
 - `cards` saves nothing unless it found the whole pack, and saves only puzzles from that pack.
-- If `cards` ends with an error after it has chosen a whole pack, it reports the seed that chose it. The words of that line are only tested.
+- If `cards` ends with an error after it has chosen a whole pack, it always goes on to report the seed that chose it. Printing that line is only tested.
 
 ## Where the proofs stop
 
