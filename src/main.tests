@@ -1,16 +1,17 @@
-// These tests run the real main on a simulated machine.
-import server/scenarios {
-  CommandResult, check_concurrent, main_host, power_loss, read_file, run_command, start_command,
-  write_file,
-}
+// Helpers for the tests in end_to_end/, which run the real main on a simulated machine.
+import server/scenarios { CommandResult, read_file, run_command }
 import ./card
 import ./helpers { every_limit, solved }
 import ./key
 
-fn with_tool(scene: fn()) { scenarios.run(main, autostart: false, scene) }
+pub fn with_tool(scene: fn()) { scenarios.run(main, autostart: false, scene) }
 
-fn refusal(exit_code: u8, message: Str) -> CommandResult {
+pub fn refusal(exit_code: u8, message: Str) -> CommandResult {
   CommandResult { exit_code, stderr: "asking-price: {message}\n" }
+}
+
+pub fn listing(rows: [Str]) -> CommandResult {
+  CommandResult { stdout: "price  grade  ways  easiest\n{rows.join("\n")}\n" }
 }
 
 test "solve prints each way once, whatever the order of the tags" with scenarios {
@@ -36,40 +37,11 @@ test "solve says when there's no answer" with scenarios {
   })
 }
 
-test "tags and prices are positive, and there are one to five tags" with scenarios {
-  arguments = each("-p 3", "1 2 3 4 5 6 -p 3", "0 3 -p 3", "-1 4 -p 3", "1.5 2 -p 3", "3 -p 0", "3")
-  with_tool(() => {
-    refused = run_command("solve {arguments}")
-    expect refused.exit_code == 2 and refused.stdout == ""
-  })
-}
-
 test "solve saves a card and its key" with scenarios {
   with_tool(() => {
     expect run_command("solve 7 3 2 -p 8 --out week/one") == run_command("solve 7 3 2 -p 8")
     expect read_file("week/one/grade2-8-from-2-3-7.card.svg") == card.draw(solved([2, 3, 7], 8))
     expect read_file("week/one/grade2-8-from-2-3-7.key.svg") == key.draw(solved([2, 3, 7], 8))
-  })
-}
-
-test "a card isn't saved if its key can't be" with scenarios {
-  with_tool(() => {
-    write_file("week/grade2-8-from-2-3-7.key.svg/in-the-way", "")
-    expect run_command("solve 7 3 2 -p 8 --out week").exit_code == 3
-    expect read_file("week/grade2-8-from-2-3-7.card.svg") is none
-  })
-}
-
-test "no crash or failing disk leaves a card without its whole key" with scenarios {
-  with_tool(() => {
-    ended = simulate(() => run_command("cards 12 3 -n 2 --seed 7 -o week"))
-    power_loss()
-    for (price, name) in [(15, "week/grade1-15-from-3-12"), (36, "week/grade3-36-from-3-12")] {
-      if ended.exit_code == 0 or read_file("{name}.card.svg") is not none {
-        expect read_file("{name}.card.svg") == card.draw(solved([3, 12], price))
-        expect read_file("{name}.key.svg") == key.draw(solved([3, 12], price))
-      }
-    }
   })
 }
 
@@ -90,10 +62,6 @@ test "targets lists the prices that fit" with scenarios {
     expect run_command("targets 2 3 --min-price 9 --max-price 8")
       == refusal(2, "--min-price is above --max-price (see --help)")
   })
-}
-
-fn listing(rows: [Str]) -> CommandResult {
-  CommandResult { stdout: "price  grade  ways  easiest\n{rows.join("\n")}\n" }
 }
 
 test "with only --max-price, at 10 or less, prices start from 1" with scenarios {
@@ -194,55 +162,6 @@ test "the seed that's printed repeats a deal, and another seed doesn't" with sce
     expect run_command("cards -o again --{lines[6]}") == first
     expect run_command("cards -o a --seed 1").stdout.lines()[..6]
       != run_command("cards -o b --seed 2").stdout.lines()[..6]
-  })
-}
-
-fn seed_line(seed: Int) -> Text {
-  "asking-price: to finish this pack, run the command again with --seed {seed}\n"
-}
-
-test "a pack that fails partway gives its seed" with scenarios {
-  blocked = "week/grade3-71-from-3-9-10-11.key.svg"
-  with_tool(() => {
-    write_file("{blocked}/notes.txt", "in the way\n")
-    expect run_command("cards --seed 7 -o week") == CommandResult {
-      exit_code: 3,
-      stderr: "asking-price: \"{blocked}\": it's a folder\n{seed_line(7)}",
-    }
-
-    expect read_file("week/grade2-19-from-8-9-12-20.card.svg") is not none
-    expect read_file("week/grade3-71-from-3-9-10-11.card.svg") is none
-  })
-}
-
-test "however the disk fails, the seed that's given finishes the same pack" with scenarios {
-  set_time_limit(120s)
-  command = "cards 3 4 5 -n 2 -o week"
-  with_tool(() => {
-    ended = simulate(() => run_command(command))
-    if ended.exit_code is 0 | 137 | 143 { return }  // It finished, or a signal ended it.
-
-    seed = ended.stderr.words().last()?.to_int() else panic("no seed was given")
-    expect ended.exit_code == 3 and ended.stderr.ends_with(seed_line(seed))
-
-    finished = run_command("{command}-again --seed {seed}")
-    expect finished.exit_code == 0
-    main_host().edit_disk(
-      disk => for path, _ in disk.files {
-        if path.ends_with(".key.svg") {
-          expect finished.stdout.contains((path.cut_last('/').1 else path).trim_suffix("key.svg"))
-        }
-      }
-    )
-  })
-}
-
-test "the seed is given if the table's reader has gone" with scenarios {
-  with_tool(() => {
-    process = start_command("cards --seed 7 -o week")
-    process.close_output()
-    expect process.wait_for_exit(1m) == 141
-    expect process.stderr().ends_with(seed_line(7))
   })
 }
 
@@ -399,134 +318,6 @@ test "a seed keeps its pack though one of its hands could have given a repeat" w
   with_tool(() => {
     expect run_command("cards --ops add,subtract --up-to 12 --seed 240 -o week")
       == CommandResult { stdout: expected }
-  })
-}
-
-test "a wrong limit is refused by name, and nothing is saved" with scenarios {
-  command = each("solve 2 3 7 -p 12 -o week", "targets 2 3 7", "cards 2 3 7 -n 1 -o week")
-  wrong = [
-    ("--ops", ["", ",", "add,", ",add", "add,,divide", "plus", "Add", "add-divide"]),
-    ("--tables", ["", "2,", "2,,3", "1", "13", "1-5", "2-13", "5-2", "2-", "-5", "2-3-4", "two"]),
-    ("--tables", ["2 --ops add,subtract", "99999999999999999999"]),
-    ("--up-to", ["", "0", "-1", "6"]),
-  ]
-  with_tool(() => {
-    for (option, values) in wrong {
-      for value in values {
-        refused = run_command("{command} {option}={value}")
-        expect refused.exit_code == 2 and refused.stdout == "" and refused.stderr.contains(option)
-      }
-    }
-
-    main_host().edit_disk(disk => { expect disk.files.is_empty() })
-  })
-}
-
-fn given_twice(option: Str, example: Str) -> CommandResult {
-  advice = "Give one list with commas, as in {option} {example}"
-  refusal(2, "{option} was given more than once. {advice} (see --help)")
-}
-
-fn tag_after_tables() -> CommandResult {
-  advice = "Give one list with commas, as in --tables 2,5,10. Any tags can go before --tables"
-  refusal(2, "a number follows the value of --tables. {advice} (see --help)")
-}
-
-test "a list in pieces is refused, and nothing is saved" with scenarios {
-  with_tool(() => {
-    expect run_command("cards --tables 2 3 4 5 10 -o week") == tag_after_tables()
-    expect run_command("cards --tables 2 --tables 5 --tables 10 -o week")
-      == given_twice("--tables", "2,5,10")
-    expect run_command("targets 2 3 7 --ops add --ops subtract")
-      == given_twice("--ops", "add,subtract")
-    main_host().edit_disk(disk => { expect disk.files.is_empty() })
-  })
-}
-
-test "other options can be repeated, and tags can follow them" with scenarios {
-  with_tool(() => {
-    expect run_command("solve --tables 3 --price 8 --price 23 2 3 7")
-      == CommandResult { stdout: "23 from 2 3 7: 1 way, grade 3\n  grade 3  2 + 3 × 7\n" }
-  })
-}
-
-type Kind = tag | ops | tables | other
-
-table Piece     | words: Str           | kind: Kind {
-  tag           | "3"                  | :tag
-  signed_tag    | "+4"                 | :tag
-  ops           | "--ops add,multiply" | :ops
-  joined_ops    | "--ops=subtract"     | :ops
-  tables        | "--tables 2-3,10"    | :tables
-  joined_tables | "--tables=4"         | :tables
-  other         | "--up-to 30"         | :other
-}
-
-type Pieces = List<Piece> where it.size <= 8
-
-test "a command takes each list whole, or refuses it" (pieces: Pieces) with scenarios {
-  set_time_limit(120s)
-  line = pieces.map(piece => piece.words).join(" ")
-  tags_first = pieces.sorted_by(piece => piece.kind != :tag).map(piece => piece.words).join(" ")
-  var refusals = List<CommandResult>()
-  for at, piece in pieces {
-    if at > 0 and pieces[at - 1].kind == :tables and piece.kind == :tag {
-      refusals.push(tag_after_tables())
-    }
-  }
-
-  if pieces.count(piece => piece.kind == :ops) > 1 {
-    refusals.push(given_twice("--ops", "add,subtract"))
-  }
-
-  if pieces.count(piece => piece.kind == :tables) > 1 {
-    refusals.push(given_twice("--tables", "2,5,10"))
-  }
-
-  with_tool(() => {
-    for command in ["solve -p 12 -o week", "targets", "cards -n 1 --seed 1 -o week"] {
-      expected = refusals.first() else run_command("{command} {tags_first}")
-      expect run_command("{command} {line}") == expected
-      expect expected.stderr.contains("with commas") == (refusals.size > 0)
-    }
-
-    main_host().edit_disk(disk => { expect refusals.is_empty() or disk.files.is_empty() })
-  })
-}
-
-test "a list in pieces is named as the fault, even if it also breaks another rule" with scenarios {
-  with_tool(() => {
-    for tables in ["2 3 4 5 6 8 10", "2 5,10", "2 3-5", "2, 5, 10", "2 5 --deal 3"] {
-      expect run_command("cards --tables {tables} -o week") == tag_after_tables()
-    }
-
-    expect run_command("cards --ops multiply --ops add --tables 2 -o week")
-      == given_twice("--ops", "add,subtract")
-  })
-}
-
-test "what only looks like a list in pieces isn't refused as one" with scenarios {
-  with_tool(() => {
-    expect run_command("targets --tables 3 -- 2 3 7") == run_command("targets 2 3 7 --tables 3")
-    expect run_command("cards --tables 2 3 --help") == run_command("cards --help")
-    expect run_command("cards --ops add --out=--ops").exit_code == 0
-    expect run_command("cards --tables --up-to 20 -o week").stderr.contains("needs a value")
-  })
-}
-
-test "a given tag or price can't be above --up-to, but --max-price can" with scenarios {
-  with_tool(() => {
-    expect run_command("targets 3 8 25 --up-to 20")
-      == refusal(2, "a tag is above --up-to (see --help)")
-    expect run_command("solve 3 7 -p 21 --up-to 20")
-      == refusal(2, "--price is above --up-to (see --help)")
-    for command in ["targets 2 3 7", "cards -o week"] {
-      expect run_command("{command} --min-price 21 --up-to 20")
-        == refusal(2, "--min-price is above --up-to (see --help)")
-    }
-
-    expect run_command("targets 2 3 7 --min-price 20 --max-price 99 --up-to 20")
-      == listing(["   20      3     1  2 × (3 + 7)"])
   })
 }
 
@@ -716,17 +507,5 @@ test "the help explains --clue, for the commands that take it" with scenarios {
     }
 
     expect not run_command("targets --help").stdout.contains("--clue")
-  })
-}
-
-test "two runs can save into one folder at once" with scenarios {
-  with_tool(() => check_concurrent("cards 12 3 -n 2 --seed 7 -o week", "solve 3 12 -p 15 -o week"))
-}
-
-test "a reader that goes away ends the tool with 141" with scenarios {
-  with_tool(() => {
-    process = start_command("solve 2 4 6 -p 12")
-    process.close_output()
-    expect process.wait_for_exit(1m) == 141
   })
 }
