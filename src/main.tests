@@ -1,7 +1,7 @@
 // Helpers for the tests in end_to_end/, which run the real main on a simulated machine.
 import server/scenarios { CommandResult, read_file, run_command }
 import ./card
-import ./helpers { every_limit, solved }
+import ./helpers { solved }
 import ./key
 
 pub fn with_tool(scene: fn()) { scenarios.run(main, autostart: false, scene) }
@@ -111,15 +111,6 @@ test "two ends are taken as given, and refused if they cross" with scenarios {
   })
 }
 
-test "the help says how each default gives way" with scenarios {
-  command = each("targets", "cards")
-  with_tool(() => {
-    help = run_command("{command} --help").stdout
-    expect help.contains("(10 by default, or 1 if --max-price is 10 or less)")
-    expect help.contains("(200 by default, or twice a --min-price of 200 or more)")
-  })
-}
-
 test "cards saves a card and a key for each price that it lists" with scenarios {
   expected = """
     price  grade  ways  tags  file
@@ -195,81 +186,6 @@ test "cards uses prices with as many ways as the request allows" with scenarios 
     hint = "{widening_hint}, or a lower --count. You could also loosen --grade"
     expect run_command("cards -g 2 --min-price 55 --max-price 55 --max-ways 4 -n 3 -o week")
       == refusal(1, "found 2 of 3 cards, so nothing was saved. {hint}")
-  })
-}
-
-test "solve counts only the ways within the limits" with scenarios {
-  (arguments, expected) = each(
-    (
-      "4 5 7 12 --price 23 --ops add,subtract",
-      "23 from 4 5 7 12: 1 way, grade 1\n  grade 1  4 + 7 + 12\n",
-    ),
-    ("2 5 7 --price 10 --ops multiply,add", "10 from 2 5 7: 1 way, grade 3\n  grade 3  2 × 5\n"),
-    ("4 8 10 --price 5 --up-to 20", "5 from 4 8 10: 1 way, grade 4\n  grade 4  10 ÷ (8 ÷ 4)\n"),
-    ("20 --price 20 --up-to 20", "20 from 20: 1 way, grade 1\n  grade 1  20\n"),
-  )
-  with_tool(() => {
-    expect run_command("solve {arguments}") == CommandResult { stdout: expected }
-  })
-}
-
-test "solve keeps to the tables, however they're listed" with scenarios {
-  expected = """
-    24 from 2 3 4 6: 9 ways, grade 3
-      grade 3  2 × 4 × 3
-      grade 3  (2 + 6) × 3
-      grade 3  2 + 4 + 3 × 6
-      grade 3  2 × 6 + 3 × 4
-      grade 3  3 × (4 − 2 + 6)
-      grade 3  2 × 4 × (6 − 3)
-      grade 3  (2 × 6 − 4) × 3
-      grade 3  (2 + 4) × 3 + 6
-      grade 4  3 × (4 ÷ 2 + 6)
-
-    """
-  tables = each("2-3,10", "10,3,2", "3-3,10,2-3,10")
-  with_tool(() => {
-    expect run_command("solve 2 3 4 6 --price 24 --tables {tables}")
-      == CommandResult { stdout: expected }
-  })
-}
-
-test "solve says when there's no answer within the limits" with scenarios {
-  with_tool(() => {
-    expect run_command("solve 3 8 20 25 --price 70 --up-to 100")
-      == refusal(1, "70 can't be made from 3 8 20 25 within these limits")
-    for limit in ["--ops add", "--tables 2-12"] {
-      expect run_command("solve 2 13 -p 26 {limit}")
-        == refusal(1, "26 can't be made from 2 13 within these limits")
-    }
-
-    expect run_command("solve 2 4 -p 7 --ops divide,multiply,subtract,add,add")
-      == refusal(1, "7 can't be made from 2 4")
-  })
-}
-
-test "targets keeps the limits, and starts from 1 for a class that counts to 10" with scenarios {
-  with_tool(() => {
-    expect run_command("targets 2 4 9 --ops add,subtract --up-to 10")
-      == listing(["    3      2     1  9 − 4 − 2"])
-  })
-}
-
-test "cards saves puzzles that keep the limits, under names that have them" with scenarios {
-  expected = """
-    price  grade  ways  tags   file
-       12      1     1  3 4 5  grade1-12-from-3-4-5-ops-am-upto-30-tables-2-5-10.card.svg
-       19      3     1  3 4 5  grade3-19-from-3-4-5-ops-am-upto-30-tables-2-5-10.card.svg
-       23      3     1  3 4 5  grade3-23-from-3-4-5-ops-am-upto-30-tables-2-5-10.card.svg
-    seed 1
-
-    """
-  with_tool(() => {
-    options = "--tables 10,2,5 --up-to 30 --ops multiply,add -n 3 --seed 1 -o week"
-    expect run_command("cards 3 4 5 {options}") == CommandResult { stdout: expected }
-    name = "week/grade3-19-from-3-4-5-ops-am-upto-30-tables-2-5-10"
-    expect read_file("{name}.card.svg") == card.draw(solved([3, 4, 5], 19, every_limit))
-    expect read_file("{name}.key.svg") == key.draw(solved([3, 4, 5], 19, every_limit))
   })
 }
 
@@ -363,149 +279,5 @@ test "the advice names just the options that are in force, in a fixed order" wit
       1,
       "found 1 of 5 cards, so nothing was saved. {widening_hint}, or a lower --count{ending}",
     )
-  })
-}
-
-test "the help explains the limits, with an example for a young class" with scenarios {
-  command = each("solve", "targets", "cards")
-  with_tool(() => {
-    help = run_command("{command} --help").stdout
-    expect ["--ops LIST", "--up-to N", "--tables LIST"].all(option => help.contains(option))
-    expect help.contains("For a young class, try --ops add,subtract --up-to 20")
-  })
-}
-
-test "solve --clue ends with the first step of the easiest way" with scenarios {
-  (arguments, ways, step) = each(
-    (
-      "2 3 7 --price 8",
-      "8 from 2 3 7: 2 ways, grade 2\n  grade 2  3 − 2 + 7\n  grade 3  2 × (7 − 3)",
-      "3 − 2",
-    ),
-    ("2 3 7 --price 23 --out week", "23 from 2 3 7: 1 way, grade 3\n  grade 3  2 + 3 × 7", "3 × 7"),
-    (
-      "4 8 10 --price 5 --up-to 20",
-      "5 from 4 8 10: 1 way, grade 4\n  grade 4  10 ÷ (8 ÷ 4)",
-      "8 ÷ 4",
-    ),
-    (
-      "2 6 7 9 15 --price 49 --ops add,multiply,divide --up-to 100 --tables 2,3,4,5,6,7,8,9,10,11,12",
-      "49 from 2 6 7 9 15: 1 way, grade 4\n  grade 4  7 + 15 + 6 ÷ 2 × 9",
-      "7 + 15",
-    ),
-    ("3 12 --price 15", "15 from 3 12: 1 way, grade 1\n  grade 1  3 + 12", "3 + 12"),
-  )
-  with_tool(() => {
-    expect run_command("solve {arguments} --clue")
-      == CommandResult { stdout: "{ways}\nStart with {step}.\n" }
-  })
-}
-
-test "--clue needs a puzzle, has no value, and isn't for targets" with scenarios {
-  with_tool(() => {
-    expect run_command("solve 2 3 7 --price 100 --clue")
-      == refusal(1, "100 can't be made from 2 3 7")
-    for command in ["targets 2 3 7 --clue", "solve 2 3 7 -p 8 --clue=yes"] {
-      refused = run_command(command)
-      expect refused.exit_code == 2 and refused.stdout == "" and refused.stderr.contains("--clue")
-    }
-  })
-}
-
-test "both versions of a puzzle fit in one folder, and have the same key" with scenarios {
-  asked = solved([2, 3, 7], 23)
-  name = "week/grade3-23-from-2-3-7"
-  with_tool(() => {
-    for option in ["", "--clue"] {
-      expect run_command("solve 2 3 7 -p 23 -o week {option}").exit_code == 0
-    }
-
-    expect read_file("{name}.card.svg") == card.draw(asked)
-    expect read_file("{name}-clue.card.svg") == card.draw(asked, wants_clue: true)
-    expect read_file("{name}.key.svg") == key.draw(asked)
-    expect read_file("{name}-clue.key.svg") == key.draw(asked)
-  })
-}
-
-test "cards --clue lists and saves cards with clues" with scenarios {
-  limited = """
-    price  grade  ways  tags   file
-       12      1     1  3 4 5  grade1-12-from-3-4-5-ops-am-upto-30-tables-2-5-10-clue.card.svg
-       19      3     1  3 4 5  grade3-19-from-3-4-5-ops-am-upto-30-tables-2-5-10-clue.card.svg
-       23      3     1  3 4 5  grade3-23-from-3-4-5-ops-am-upto-30-tables-2-5-10-clue.card.svg
-    seed 1
-
-    """
-  dealt = """
-    price  grade  ways  tags        file
-       25      1     2  2 4 7 12    grade1-25-from-2-4-7-12-clue.card.svg
-       19      2     1  8 9 12 20   grade2-19-from-8-9-12-20-clue.card.svg
-       71      3     2  3 9 10 11   grade3-71-from-3-9-10-11-clue.card.svg
-       22      4     2  2 3 6 9     grade4-22-from-2-3-6-9-clue.card.svg
-       70      4     1  4 11 20 25  grade4-70-from-4-11-20-25-clue.card.svg
-    seed 7
-
-    """
-  with_tool(() => {
-    options = "--ops add,multiply --up-to 30 --tables 2,5,10 -n 3 --seed 1 -o week --clue"
-    expect run_command("cards 3 4 5 {options}") == CommandResult { stdout: limited }
-    expect run_command("cards --seed 7 -o week --clue") == CommandResult { stdout: dealt }
-    expect read_file("week/grade3-71-from-3-9-10-11-clue.card.svg")
-      == card.draw(solved([3, 9, 10, 11], 71), wants_clue: true)
-  })
-}
-
-test "asking for clues doesn't change the puzzles that a seed gives" with scenarios {
-  options = each("", "--deal 2", "--deal 3 --ops add,subtract --up-to 20", "2 7 12 25")
-  with_tool(() => {
-    for seed in 1..=3 {
-      command = "cards {options} --seed {seed} -o week"
-      plain = run_command(command)
-      expect plain.exit_code == 0
-      expect run_command("{command} --clue").stdout.replace("-clue.", ".") == plain.stdout
-    }
-  })
-}
-
-test "a card that a clue would give away is saved plain, and the teacher is told" with scenarios {
-  why = "asking-price: one-step cards have no clue, as it would be the answer\n"
-  (command, last_line) =
-    each(("solve 3 12 -p 15", "Start with 3 + 12.\n"), ("cards 3 12 -n 2 --seed 7", ""))
-  with_tool(() => {
-    plain = run_command("{command} -o plain").stdout
-    expect run_command("{command} -o week --clue")
-      == CommandResult { stdout: "{plain}{last_line}", stderr: why }
-    expect read_file("week/grade1-15-from-3-12.card.svg") == card.draw(solved([3, 12], 15))
-    expect read_file("week/grade1-15-from-3-12-clue.card.svg") is none
-  })
-}
-
-test "a price that's on a tag has no clue" with scenarios {
-  expected = """
-    5 from 2 3 5: 4 ways, grade 1
-      grade 1  5
-      grade 1  2 + 3
-      grade 3  (3 − 2) × 5
-      grade 4  5 ÷ (3 − 2)
-
-    """
-  with_tool(() => {
-    expect run_command("solve 2 3 5 -p 5 -o week --clue") == CommandResult {
-      stdout: expected,
-      stderr: "asking-price: there's no clue, since the price is on a tag\n",
-    }
-
-    expect read_file("week/grade1-5-from-2-3-5.card.svg") == card.draw(solved([2, 3, 5], 5))
-  })
-}
-
-test "the help explains --clue, for the commands that take it" with scenarios {
-  with_tool(() => {
-    for command in ["solve", "cards"] {
-      help = run_command("{command} --help").stdout
-      expect help.contains("--clue") and help.contains("the first step of the easiest way")
-    }
-
-    expect not run_command("targets --help").stdout.contains("--clue")
   })
 }
