@@ -1,6 +1,6 @@
 // Which command lines are refused, and what the refusal says.
-import server/scenarios { CommandResult, main_host, run_command }
-import ../main { listing, refusal, with_tool }
+import server/scenarios { CommandResult, run_command }
+import ../main { listing, refusal, saved_file_count, with_tool }
 
 fn given_twice(option: Str, example: Str) -> CommandResult {
   advice = "Give one list with commas, as in {option} {example}"
@@ -34,6 +34,23 @@ test "tags and prices are positive, and there are one to five tags" with scenari
   })
 }
 
+test "cards refuses tags with --deal, and too many or too large ones" with scenarios {
+  with_tool(() => {
+    for tags in ["3 12", "12 3"] {
+      expect run_command("cards {tags} --deal 3 -o week")
+        == refusal(2, "give tags or --deal, not both (see --help)")
+    }
+
+    expect run_command("cards 3 12 --deal 3 -o week --up-to 10")
+      == refusal(2, "a tag is above --up-to (see --help)")
+    expect run_command("cards --deal 6 -o week").exit_code == 2
+    expect run_command("cards 1 2 3 4 5 6 -o week").exit_code == 2
+    expect run_command("cards 9999999999 9999999999 -o week")
+      == refusal(2, "the tags are too large: a step passes 9223372036854775807")
+    expect saved_file_count() == 0
+  })
+}
+
 test "a wrong limit is refused by name, and nothing is saved" with scenarios {
   command = each("solve 2 3 7 -p 12 -o week", "targets 2 3 7", "cards 2 3 7 -n 1 -o week")
   wrong = [
@@ -50,7 +67,7 @@ test "a wrong limit is refused by name, and nothing is saved" with scenarios {
       }
     }
 
-    main_host().edit_disk(disk => { expect disk.files.is_empty() })
+    expect saved_file_count() == 0
   })
 }
 
@@ -77,7 +94,7 @@ test "a list in pieces is refused, and nothing is saved" with scenarios {
       == given_twice("--tables", "2,5,10")
     expect run_command("targets 2 3 7 --ops add --ops subtract")
       == given_twice("--ops", "add,subtract")
-    main_host().edit_disk(disk => { expect disk.files.is_empty() })
+    expect saved_file_count() == 0
   })
 }
 
@@ -107,7 +124,7 @@ test "a command takes each list whole, or refuses it" (pieces: Pieces) with scen
       expect expected.stderr.contains("with commas") == (refusals.size > 0)
     }
 
-    main_host().edit_disk(disk => { expect refusals.is_empty() or disk.files.is_empty() })
+    expect refusals.is_empty() or saved_file_count() == 0
   })
 }
 

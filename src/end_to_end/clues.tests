@@ -3,7 +3,7 @@ import server/scenarios { CommandResult, read_file, run_command }
 import ../card
 import ../helpers { solved }
 import ../key
-import ../main { refusal, with_tool }
+import ../main { refusal, why_no_clue, with_tool }
 
 test "solve --clue ends with the first step of the easiest way" with scenarios {
   (arguments, ways, step) = each(
@@ -98,13 +98,12 @@ test "asking for clues doesn't change the puzzles that a seed gives" with scenar
 }
 
 test "a card that a clue would give away is saved plain, and the teacher is told" with scenarios {
-  why = "asking-price: one-step cards have no clue, as it would be the answer\n"
   (command, last_line) =
     each(("solve 3 12 -p 15", "Start with 3 + 12.\n"), ("cards 3 12 -n 2 --seed 7", ""))
   with_tool(() => {
     plain = run_command("{command} -o plain").stdout
     expect run_command("{command} -o week --clue")
-      == CommandResult { stdout: "{plain}{last_line}", stderr: why }
+      == CommandResult { stdout: "{plain}{last_line}", stderr: why_no_clue }
     expect read_file("week/grade1-15-from-3-12.card.svg") == card.draw(solved([3, 12], 15))
     expect read_file("week/grade1-15-from-3-12-clue.card.svg") is none
   })
@@ -126,5 +125,24 @@ test "a price that's on a tag has no clue" with scenarios {
     }
 
     expect read_file("week/grade1-5-from-2-3-5.card.svg") == card.draw(solved([2, 3, 5], 5))
+  })
+}
+
+test "solve says that there's no clue even if it saves no card" with scenarios {
+  expected = """
+    3 from 1 2 3: 6 ways, grade 1
+      grade 1  3
+      grade 1  1 + 2
+      grade 3  1 × 3
+      grade 3  (2 − 1) × 3
+      grade 4  3 ÷ 1
+      grade 4  3 ÷ (2 − 1)
+
+    """
+  with_tool(() => {
+    expect run_command("solve 1 2 3 --price 3 --clue") == CommandResult {
+      stdout: expected,
+      stderr: "asking-price: there's no clue, since the price is on a tag\n",
+    }
   })
 }

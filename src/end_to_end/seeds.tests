@@ -1,6 +1,17 @@
 // Teachers keep their seeds, so each has to go on giving the same pack.
-import server/scenarios { CommandResult, run_command }
-import ../main { with_tool }
+import server/scenarios { CommandResult, read_file, run_command }
+import ../main { saved_file_count, why_no_clue, with_tool }
+
+// The command has to print the table, and save just a card and a key for each of its rows.
+fn expect_pack(command: Str, folder: Str, table: Str, stderr: Str = "") {
+  expect run_command(command) == CommandResult { stdout: table, stderr }
+  names = table.words().filter_map(word => word.strip_suffix(".card.svg"))
+  expect saved_file_count() == 2 * names.size
+  for name in names {
+    expect read_file("{folder}/{name}.card.svg") is not none
+    expect read_file("{folder}/{name}.key.svg") is not none
+  }
+}
 
 test "the seed that's printed repeats a deal, and another seed doesn't" with scenarios {
   with_tool(() => {
@@ -44,5 +55,68 @@ test "a seed keeps its pack though one of its hands could have given a repeat" w
   with_tool(() => {
     expect run_command("cards --ops add,subtract --up-to 12 --seed 240 -o week")
       == CommandResult { stdout: expected }
+  })
+}
+
+test "a seed keeps its pack for a class that counts to 10" with scenarios {
+  expected = """
+    price  grade  ways  tags      file
+       10      1     2  2 3 5 6   grade1-10-from-2-3-5-6-ops-as-upto-10.card.svg
+        1      2     2  3 5 7 10  grade2-1-from-3-5-7-10-ops-as-upto-10.card.svg
+        6      2     1  4 5 8 9   grade2-6-from-4-5-8-9-ops-as-upto-10.card.svg
+        8      2     3  4 5 6 7   grade2-8-from-4-5-6-7-ops-as-upto-10.card.svg
+       10      2     2  2 6 7 9   grade2-10-from-2-6-7-9-ops-as-upto-10.card.svg
+    seed 1
+
+    """
+  with_tool(() => {
+    expect_pack("cards --ops add,subtract --up-to 10 --seed 1 -o week", "week", expected)
+  })
+}
+
+test "a seed keeps its pack from given tags" with scenarios {
+  expected = """
+    price  grade  ways  tags       file
+       39      1     2  2 7 12 25  grade1-39-from-2-7-12-25.card.svg
+       22      2     2  2 7 12 25  grade2-22-from-2-7-12-25.card.svg
+      150      4     1  2 7 12 25  grade4-150-from-2-7-12-25.card.svg
+    seed 11
+
+    """
+  with_tool(() => {
+    expect_pack("cards 2 7 12 25 --count 3 --seed 11 --out week", "week", expected)
+  })
+}
+
+test "a seed keeps its pack of hard cards with five tags" with scenarios {
+  expected = """
+    price  grade  ways  tags          file
+      101      4     1  2 6 10 15 20  grade4-101-from-2-6-10-15-20.card.svg
+      195      4     1  4 6 9 10 12   grade4-195-from-4-6-9-10-12.card.svg
+    seed 3
+
+    """
+  with_tool(() => {
+    expect_pack("cards --deal 5 --grade 4 --max-ways 1 -n 2 --seed 3 -o hard", "hard", expected)
+  })
+}
+
+test "a seed keeps its pack of one-step cards, which get no clue" with scenarios {
+  expected = """
+    price  grade  ways  tags  file
+       17      1     1  8 9   grade1-17-from-8-9.card.svg
+       18      2     1  2 20  grade2-18-from-2-20.card.svg
+      100      3     1  4 25  grade3-100-from-4-25.card.svg
+       10      4     1  2 20  grade4-10-from-2-20.card.svg
+    seed 3
+
+    """
+  with_tool(() => {
+    expect_pack(
+      "cards --deal 2 -n 4 --seed 3 -o week --clue",
+      "week",
+      expected,
+      stderr: why_no_clue,
+    )
   })
 }

@@ -20,6 +20,18 @@ test "solve prints each way once, whatever the order of the tags" with scenarios
   })
 }
 
+test "swapping equal tags isn't a new way" with scenarios {
+  expected = """
+    12 from 4 4 4: 2 ways, grade 1
+      grade 1  4 + 4 + 4
+      grade 3  4 × 4 − 4
+
+    """
+  with_tool(() => {
+    expect run_command("solve 4 4 4 --price 12") == CommandResult { stdout: expected }
+  })
+}
+
 test "solve says when there's no answer" with scenarios {
   with_tool(() => {
     expect run_command("solve 2 4 -p 7") == refusal(1, "7 can't be made from 2 4")

@@ -9,10 +9,6 @@ test "cards saves nothing if it can't make them all" with scenarios {
     expect run_command("cards 5 -n 1 -o week")
       == refusal(1, "found 0 of 1 card, so nothing was saved. {try_widening}")
     expect read_file("week/grade1-15-from-3-12.key.svg") is none
-    expect run_command("cards 12 3 --deal 3 -o week")
-      == refusal(2, "give tags or --deal, not both (see --help)")
-    expect run_command("cards --deal 6 -o week").exit_code == 2
-    expect run_command("cards 1 2 3 4 5 6 -o week").exit_code == 2
   })
 }
 
