@@ -1,4 +1,6 @@
 // Chooses a pack of different puzzles, spread over the grades.
+part proofs/pack
+
 import random { Rng }
 import ./dealing { Dealer, HandSize, is_hand, is_repeat }
 import ./grade { Grade, all_grades }
@@ -200,28 +202,4 @@ fn easiest_first(pack: [Puzzle]) -> List<Puzzle> {
   claim are_different(result) == are_different(pack)
 
   pack.sorted_by(each => (each.grade(), each.price))
-}
-
-proof fn moving_keeps_all(
-  card: Puzzle,
-  pack: [Puzzle],
-  pool: [Puzzle],
-  rest: [Puzzle],
-  whole: [Puzzle],
-) {
-  require is_permutation(pack + pool, whole), is_permutation([card] + rest, pool)
-  claim is_permutation(pack + [card] + rest, whole)
-}
-
-proof fn different_prices_are_different_puzzles(cards: [Puzzle]) {
-  require cards.all_distinct(card => card.price)
-  claim are_different(cards)
-
-  prove every a in cards {
-    every b in cards {
-      if shape_text(a.solutions[0]) == shape_text(b.solutions[0]) { a.price == b.price }
-    }
-  } by {
-    an_answer_has_one_price(a, b)
-  }
 }

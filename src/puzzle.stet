@@ -1,4 +1,6 @@
 // A price to make from some tags, with one expression for each really different way to make it.
+part proofs/puzzle
+
 import ./expression { Expression }
 import ./grade { Grade, effort, grade_of, needs_only }
 import ./limits { Limits, are_in_reach }
@@ -76,20 +78,6 @@ pub fn Puzzle.answer(self) -> Text {
   shape(@solutions[0])
 }
 
-pub proof fn an_answer_has_one_price(a: Puzzle, b: Puzzle) {
-  require shape_text(a.solutions[0]) == shape_text(b.solutions[0])
-  claim a.price == b.price
-
-  shapes_match_rearrangements(a.solutions[0], b.solutions[0])
-  rearranging_keeps_the_value(a.solutions[0], b.solutions[0])
-}
-
-// The ways and the grade follow from the tags, the limits and the price, whoever works them out.
-pub proof fn ways_and_grade_are_fixed(a: Puzzle, b: Puzzle) {
-  require a.tags == b.tags, a.limits == b.limits, a.price == b.price
-  claim a.solutions == b.solutions and a.grade() == b.grade()
-}
-
 // Returns a puzzle for each price from `low` to `high` that the tags can make, in no set order.
 pub fn puzzles_between(tags: Tags, limits: Limits, low: Int, high: Int) -> List<Puzzle> {
   proved require are_in_reach(tags, limits)
@@ -124,12 +112,6 @@ pub fn puzzles_between(tags: Tags, limits: Limits, low: Int, high: Int) -> List<
   }
 
   puzzles
-}
-
-proof fn range_keeps_the_order(ways: [Expression], low: Int, price: Int, high: Int) {
-  require low <= price <= high
-  claim ways.filter(way => low <= way.value() <= high).filter(way => way.value() == price)
-    == ways.filter(way => way.value() == price)
 }
 
 // Returns none if the tags can't make the price within the limits.

@@ -1,0 +1,22 @@
+// Proves that a puzzle's ways are fixed by its tags, limits and price, and its price by its Way 1.
+part of puzzle
+
+pub proof fn an_answer_has_one_price(a: Puzzle, b: Puzzle) {
+  require shape_text(a.solutions[0]) == shape_text(b.solutions[0])
+  claim a.price == b.price
+
+  shapes_match_rearrangements(a.solutions[0], b.solutions[0])
+  rearranging_keeps_the_value(a.solutions[0], b.solutions[0])
+}
+
+// The ways and the grade follow from the tags, the limits and the price, whoever works them out.
+pub proof fn ways_and_grade_are_fixed(a: Puzzle, b: Puzzle) {
+  require a.tags == b.tags, a.limits == b.limits, a.price == b.price
+  claim a.solutions == b.solutions and a.grade() == b.grade()
+}
+
+proof fn range_keeps_the_order(ways: [Expression], low: Int, price: Int, high: Int) {
+  require low <= price <= high
+  claim ways.filter(way => low <= way.value() <= high).filter(way => way.value() == price)
+    == ways.filter(way => way.value() == price)
+}
