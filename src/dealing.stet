@@ -1,13 +1,12 @@
-// Deals puzzles that each have their own hand of tags from the deck, and their own answer.
+// Deals puzzles that each have their own hand of tags from the deck, and their own Way 1.
 part proofs/dealing
 
 import random { Rng }
 import ./expression { Expression, Operation, is_legal }
 import ./grade { Grade, all_grades, grade_of, needs_only }
 import ./limits { Limits, are_in_reach, keeps_limits }
-import ./puzzle { Positive, Puzzle, max_tags }
+import ./puzzle { Positive, Puzzle, have_same_way_1, max_tags, way_1_shape_text }
 import ./search { is_drawn_from, tags_in }
-import ./shape { shape_text }
 import ./targets { Wishes, is_target, targets }
 
 pub type HandSize = Int where 2 <= it <= max_tags, "has to be from 2 to 5"
@@ -59,8 +58,8 @@ fn with_one_higher(lower: [Int]) -> List<List<Int>> {
 pub type Dealer {
   pub readonly size: HandSize,
   pub readonly wishes: Wishes,
-  pub readonly answers: Set<Text>,  // the answer of each puzzle so far
-  dealt: Set<(List<Int>, Int)>,     // their tags and prices
+  pub readonly way_1_shapes: Set<Text>,  // the Way 1 of each puzzle so far
+  dealt: Set<(List<Int>, Int)>,          // their tags and prices
   hands: List<List<Int>>,
 
   // A hand has nothing left at these grades, so it needn't be solved again to find that out.
@@ -72,33 +71,33 @@ pub type Dealer {
   }
   claim every possible: Puzzle {
     if @spent.has((possible.tags, possible.grade())) and is_target(possible, @wishes) {
-      is_repeat(possible, @answers)
+      way_1_is_used(possible, @way_1_shapes)
     }
   }
 
-pub spec fn is_repeat(possible: Puzzle, answers: Set<Text>) -> Bool {
-  any answer in answers { answer == shape_text(possible.solutions[0]) }
+pub spec fn way_1_is_used(possible: Puzzle, shapes: Set<Text>) -> Bool {
+  any used in shapes { used == way_1_shape_text(possible) }
 }
 
 pub fn Dealer.new(size: HandSize, wishes: Wishes) -> Dealer {
-  claim result.size == size and result.wishes == wishes and result.answers.is_empty()
+  claim result.size == size and result.wishes == wishes and result.way_1_shapes.is_empty()
 
   hands = all_hands(size).filter(hand => hand.all(tag => wishes.limits.reaches(tag)))
-  Dealer { size, wishes, answers: Set(), dealt: Set(), hands, spent: Set() }
+  Dealer { size, wishes, way_1_shapes: Set(), dealt: Set(), hands, spent: Set() }
 }
 
-// Whether no hand can make a puzzle of this grade that has a new answer.
+// Whether no hand can make a puzzle of this grade that has a new Way 1.
 pub spec fn Dealer.has_run_out(self, grade: Int) -> Bool {
   every possible: Puzzle {
     if is_hand(possible.tags, @size)
         and is_target(possible, @wishes)
         and possible.grade() == grade {
-      is_repeat(possible, @answers)
+      way_1_is_used(possible, @way_1_shapes)
     }
   }
 }
 
-// Returns a puzzle with a new answer, or none if no hand has one at this grade. Solving hands is
+// Returns a puzzle with a new Way 1, or none if no hand has one at this grade. Solving hands is
 // what takes the time, so it calls `before_solving` for each.
 pub fn Dealer.deal(edit self, grade: Grade, edit rng: Rng, before_solving: fn()) -> Puzzle? {
   claim @size == old @size and @wishes == old @wishes
@@ -107,14 +106,15 @@ pub fn Dealer.deal(edit self, grade: Grade, edit rng: Rng, before_solving: fn())
   }
 
   claim if succeeds and result is some(chosen) {
-    not is_repeat(chosen, old @answers) and every other: Puzzle {
-      is_repeat(other, @answers)
-        == (is_repeat(other, old @answers)
-          or shape_text(other.solutions[0]) == shape_text(chosen.solutions[0]))
+    not way_1_is_used(chosen, old @way_1_shapes) and every other: Puzzle {
+      way_1_is_used(other, @way_1_shapes)
+        == (way_1_is_used(other, old @way_1_shapes) or have_same_way_1(other, chosen))
     }
   }
 
-  claim if succeeds and result is none { identical(@answers, old @answers) and @has_run_out(grade) }
+  claim if succeeds and result is none {
+    identical(@way_1_shapes, old @way_1_shapes) and @has_run_out(grade)
+  }
 
   if is_ruled_out(grade, @wishes) { return none }
   rng.shuffle(edit @hands)
@@ -126,12 +126,13 @@ pub fn Dealer.deal(edit self, grade: Grade, edit rng: Rng, before_solving: fn())
     if @spent.has((hand, grade)) or falls_short(hand, grade, @wishes.min_price) { continue }
     before_solving()
     found = targets_in(hand, @wishes)
-    fresh = without_repeats(found, @answers)
+    fresh = without_repeats(found, @way_1_shapes)
 
     // So a grade that `fresh` lacks really has nothing left in this hand.
     prove every possible: Puzzle {
       if possible.tags == hand and is_target(possible, @wishes) {
-        is_repeat(possible, @answers) or any each in fresh { each.grade() == possible.grade() }
+        way_1_is_used(possible, @way_1_shapes)
+          or any each in fresh { each.grade() == possible.grade() }
       }
     }
 
@@ -149,7 +150,7 @@ pub fn Dealer.deal(edit self, grade: Grade, edit rng: Rng, before_solving: fn())
 }
 
 fn Dealer.remember(edit self, chosen: Puzzle) {
-  _ = @answers.add(chosen.answer())
+  _ = @way_1_shapes.add(chosen.way_1_shape())
   _ = @dealt.add((chosen.tags, chosen.price))
 }
 
@@ -164,11 +165,11 @@ fn targets_in(hand: [Int], wishes: Wishes) -> List<Puzzle> {
   targets(hand.map(tag => Positive(tag)), wishes)
 }
 
-fn without_repeats(puzzles: [Puzzle], answers: Set<Text>) -> List<Puzzle> {
-  claim every each in result { puzzles.has(each) and not is_repeat(each, answers) }
-  claim every each in puzzles { result.has(each) or is_repeat(each, answers) }
+fn without_repeats(puzzles: [Puzzle], shapes: Set<Text>) -> List<Puzzle> {
+  claim every each in result { puzzles.has(each) and not way_1_is_used(each, shapes) }
+  claim every each in puzzles { result.has(each) or way_1_is_used(each, shapes) }
 
-  puzzles.filter(each => not answers.has(each.answer()))
+  puzzles.filter(each => not shapes.has(each.way_1_shape()))
 }
 
 // Returns one of `fresh` at this grade. The first try is among all that are `undealt`, repeats

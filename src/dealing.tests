@@ -27,8 +27,8 @@ test "hands that fall short are passed over without losing a card" {
   while dealer.deal(grade, edit rng, () => {}) is not none {}
 
   solved = all_hands(3).flat_map(hand => targets(hand.map(tag => Positive(tag)), dealer.wishes))
-  expect dealer.answers
-    == Set.of(solved.filter(each => each.grade() == grade).map(each => each.answer()))
+  expect dealer.way_1_shapes
+    == Set.of(solved.filter(each => each.grade() == grade).map(each => each.way_1_shape()))
 }
 
 test "only the tags within the highest number are dealt, and all of those are" {

@@ -9,7 +9,7 @@ import ./expression { TooLarge }
 import ./limits { Limits, are_in_reach, is_in_reach, no_limits }
 import ./lists
 import ./notice { Notice }
-import ./pack { are_different, is_in, keeps_up }
+import ./pack { no_way_1_repeats, way_1_is_in, keeps_up }
 import ./puzzle { Positive, Puzzle, Tags, max_tags }
 import ./report
 import ./request { Request }
@@ -155,7 +155,7 @@ spec fn fits(card: Puzzle, tags: TagsOrNone, options: Cards, wishes: Wishes) -> 
 
 fn choose_pack(tags: TagsOrNone, options: Cards, wishes: Wishes, seed: Int) -> List<Puzzle> {
   proved require are_in_reach(tags, wishes.limits)
-  claim if succeeds { are_different(result) and result.size <= options.count }
+  claim if succeeds { no_way_1_repeats(result) and result.size <= options.count }
   claim if succeeds {
     every card in result { fits(card, tags, options, wishes) }
   }
@@ -163,7 +163,7 @@ fn choose_pack(tags: TagsOrNone, options: Cards, wishes: Wishes, seed: Int) -> L
   // A pack is only short, and a grade only falls behind, when no card that fits is left for it.
   claim if succeeds {
     every possible: Puzzle {
-      if fits(possible, tags, options, wishes) and not is_in(possible, result) {
+      if fits(possible, tags, options, wishes) and not way_1_is_in(possible, result) {
         result.size == options.count and keeps_up(possible.grade(), result)
       }
     }

@@ -2,24 +2,20 @@
 part proofs/pack
 
 import random { Rng }
-import ./dealing { Dealer, HandSize, is_hand, is_repeat }
+import ./dealing { Dealer, HandSize, is_hand, way_1_is_used }
 import ./grade { Grade, all_grades }
 import ./limits { are_in_reach }
-import ./puzzle { Puzzle, Tags, an_answer_has_one_price, ways_and_grade_are_fixed }
-import ./shape { shape_text }
+import ./puzzle {
+  Puzzle, Tags, have_same_way_1, way_1_fixes_the_price, way_1_shape_text, ways_and_grade_are_fixed,
+}
 import ./targets { Wishes, has_every_target, is_target, targets }
 
-// Two cards are the same puzzle if one's Way 1 is a rearrangement of the other's, whatever their
-// tags. That's just when those ways have the same shape.
-pub spec fn are_different(cards: [Puzzle]) -> Bool {
-  cards.all_distinct(card => shape_text(card.solutions[0]))
+pub spec fn no_way_1_repeats(cards: [Puzzle]) -> Bool {
+  cards.all_distinct(card => way_1_shape_text(card))
 }
 
-// Whether one of the cards is the same puzzle as this.
-pub spec fn is_in(possible: Puzzle, cards: [Puzzle]) -> Bool {
-  any card in cards {
-    shape_text(card.solutions[0]) == shape_text(possible.solutions[0])
-  }
+pub spec fn way_1_is_in(possible: Puzzle, cards: [Puzzle]) -> Bool {
+  any card in cards { have_same_way_1(card, possible) }
 }
 
 spec fn count_at(grade: Int, cards: [Puzzle]) -> Int { cards.count(card => card.grade() == grade) }
@@ -36,7 +32,7 @@ pub fn from_tags(tags: Tags, wishes: Wishes, count: Int, edit rng: Rng) -> List<
     every card in result { card.tags == tags and is_target(card, wishes) }
   }
 
-  claim if succeeds { are_different(result) and result.size <= max(count, 0) }
+  claim if succeeds { no_way_1_repeats(result) and result.size <= max(count, 0) }
   claim if succeeds and result.size < count { has_every_target(result, tags, wishes) }
 
   // A grade only falls behind when it has no price left.
@@ -69,7 +65,7 @@ pub fn from_tags(tags: Tags, wishes: Wishes, count: Int, edit rng: Rng) -> List<
   }
 
   proof permutation_distinct(turns.pack + pool, all_targets, card => card.price)
-  proof different_prices_are_different_puzzles(turns.pack)
+  proof different_prices_repeat_no_way_1(turns.pack)
   prove every possible: Puzzle {
     every left in pool {
       if possible.tags == left.tags
@@ -111,12 +107,14 @@ pub fn from_deals(
     every card in result { is_hand(card.tags, size) and is_target(card, wishes) }
   }
 
-  claim if succeeds { are_different(result) and result.size <= max(count, 0) }
+  claim if succeeds { no_way_1_repeats(result) and result.size <= max(count, 0) }
 
   // A pack is only short if it has the Way 1 of every puzzle that any hand can make.
   claim if succeeds and result.size < count {
     every possible: Puzzle {
-      if is_hand(possible.tags, size) and is_target(possible, wishes) { is_in(possible, result) }
+      if is_hand(possible.tags, size) and is_target(possible, wishes) {
+        way_1_is_in(possible, result)
+      }
     }
   }
 
@@ -126,7 +124,7 @@ pub fn from_deals(
       if is_hand(possible.tags, size)
           and is_target(possible, wishes)
           and not keeps_up(possible.grade(), result) {
-        is_in(possible, result)
+        way_1_is_in(possible, result)
       }
     }
   }
@@ -136,13 +134,13 @@ pub fn from_deals(
   while turns.whose_turn(count) is some(grade) {
     invariant every card in turns.pack { is_hand(card.tags, size) and is_target(card, wishes) }
     invariant every possible: Puzzle {
-      is_repeat(possible, dealer.answers) == is_in(possible, turns.pack)
+      way_1_is_used(possible, dealer.way_1_shapes) == way_1_is_in(possible, turns.pack)
     }
 
-    invariant are_different(turns.pack) and turns.pack.size <= max(count, 0)
+    invariant no_way_1_repeats(turns.pack) and turns.pack.size <= max(count, 0)
     invariant every possible: Puzzle {
       if is_hand(possible.tags, size) and is_target(possible, wishes) {
-        turns.waiting.has(possible.grade()) or is_repeat(possible, dealer.answers)
+        turns.waiting.has(possible.grade()) or way_1_is_used(possible, dealer.way_1_shapes)
       }
     }
 
@@ -199,7 +197,7 @@ fn easiest_first(pack: [Puzzle]) -> List<Puzzle> {
   claim is_permutation(result, pack)
   claim every card in pack { result.has(card) }
   claim every grade in 1..=4 { count_at(grade, result) == count_at(grade, pack) }
-  claim are_different(result) == are_different(pack)
+  claim no_way_1_repeats(result) == no_way_1_repeats(pack)
 
   pack.sorted_by(each => (each.grade(), each.price))
 }

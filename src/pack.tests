@@ -7,9 +7,7 @@ import ./shape { shape }
 
 fn grades(pack: [Puzzle]) -> List<Int> { pack.map(each => Int(each.grade())) }
 
-fn are_different(pack: [Puzzle]) -> Bool {
-  Set.of(pack.map(each => shape(each.solutions[0]))).size == pack.size
-}
+fn way_1_shapes(pack: [Puzzle]) -> Set<Text> { Set.of(pack.map(each => shape(each.solutions[0]))) }
 
 test "a pack has each grade equally often, from easy to hard" {
   var rng = random.new(each(0..5))
@@ -82,7 +80,7 @@ test "every card is different, and fits the wishes" (
     edit rng,
     () => {},
   )
-  expect pack.size == count and are_different(pack)
+  expect pack.size == count and way_1_shapes(pack).size == count
   for card in pack {
     expect card == solved(card.tags.map(tag => Positive(tag)), card.price)
       and card.tags.size == size
@@ -98,7 +96,7 @@ fn every_card(size: Int, highest: Int, wishes: Wishes) -> List<Puzzle> {
   hands.filter(hand => hand.size == size).flat_map(hand => targets(hand, wishes))
 }
 
-type LowLimit = Int where 6 <= it <= 12  // The fewer the tags, the more answers the hands share.
+type LowLimit = Int where 6 <= it <= 12  // The fewer the tags, the more ways the hands share.
 type Many = Int where 1 <= it <= 60
 
 test "no Way 1 comes twice, and a pack is only short or uneven for want of a new one" (
@@ -114,12 +112,12 @@ test "no Way 1 comes twice, and a pack is only short or uneven for want of a new
   wishes = Wishes { ..usual, min_price: 1, max_ways, limits }
   var rng = random.new(seed)
   pack = from_deals(size, wishes, count, edit rng, () => {})
-  answers = Set.of(pack.map(card => shape(card.solutions[0])))
-  expect answers.size == pack.size
+  used = way_1_shapes(pack)
+  expect used.size == pack.size
 
   counts = all_grades.map(grade => pack.count(card => card.grade() == grade))
   for left in every_card(size, up_to, wishes) {
-    if answers.has(shape(left.solutions[0])) { continue }
+    if used.has(shape(left.solutions[0])) { continue }
     expect pack.size == count
     expect counts.all(other => other <= counts[left.grade() - 1] + 1)
   }

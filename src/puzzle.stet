@@ -71,9 +71,17 @@ pub fn Puzzle.grade(self) -> Grade {
   grade_of(@solutions[0])
 }
 
-// Two puzzles have the same answer just when one's Way 1 is a rearrangement of the other's.
-pub fn Puzzle.answer(self) -> Text {
-  claim result == shape_text(@solutions[0])
+// Way 1 is the easiest solution. Two puzzles share this text just when one's Way 1 is a
+// rearrangement of the other's.
+pub spec fn way_1_shape_text(puzzle: Puzzle) -> [u8] { shape_text(puzzle.solutions[0]) }
+
+// Two such puzzles would be the same work for a pupil, whatever their other tags and ways.
+pub spec fn have_same_way_1(a: Puzzle, b: Puzzle) -> Bool {
+  way_1_shape_text(a) == way_1_shape_text(b)
+}
+
+pub fn Puzzle.way_1_shape(self) -> Text {
+  claim result == way_1_shape_text(self)
 
   shape(@solutions[0])
 }

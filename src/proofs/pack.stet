@@ -12,15 +12,15 @@ proof fn moving_keeps_all(
   claim is_permutation(pack + [card] + rest, whole)
 }
 
-proof fn different_prices_are_different_puzzles(cards: [Puzzle]) {
+proof fn different_prices_repeat_no_way_1(cards: [Puzzle]) {
   require cards.all_distinct(card => card.price)
-  claim are_different(cards)
+  claim no_way_1_repeats(cards)
 
   prove every a in cards {
     every b in cards {
-      if shape_text(a.solutions[0]) == shape_text(b.solutions[0]) { a.price == b.price }
+      if have_same_way_1(a, b) { a.price == b.price }
     }
   } by {
-    an_answer_has_one_price(a, b)
+    way_1_fixes_the_price(a, b)
   }
 }

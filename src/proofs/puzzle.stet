@@ -1,8 +1,8 @@
 // Proves that a puzzle's ways are fixed by its tags, limits and price, and its price by its Way 1.
 part of puzzle
 
-pub proof fn an_answer_has_one_price(a: Puzzle, b: Puzzle) {
-  require shape_text(a.solutions[0]) == shape_text(b.solutions[0])
+pub proof fn way_1_fixes_the_price(a: Puzzle, b: Puzzle) {
+  require have_same_way_1(a, b)
   claim a.price == b.price
 
   shapes_match_rearrangements(a.solutions[0], b.solutions[0])
