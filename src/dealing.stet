@@ -9,6 +9,7 @@ import ./puzzle { Positive, Puzzle, have_same_way_1, max_tags, way_1_shape_text 
 import ./search { is_drawn_from, tags_in }
 import ./targets { Wishes, is_target, targets }
 
+pub type Hand = List<Int>
 pub type HandSize = Int where 2 <= it <= max_tags, "has to be from 2 to 5"
 
 // There's no 1, since multiplying or dividing by it pads a key with dull solutions.
@@ -23,7 +24,7 @@ pub spec fn is_hand(tags: [Int], size: Int) -> Bool {
 }
 
 // There are at most 2,002, which is few enough to try them all.
-fn all_hands(size: Int) -> List<List<Int>> {
+fn all_hands(size: Int) -> List<Hand> {
   require size >= 0
   claim every hand in result { is_hand(hand, size) }
   claim every hand: [Int] {
@@ -43,7 +44,7 @@ fn all_hands(size: Int) -> List<List<Int>> {
   hands
 }
 
-fn with_one_higher(lower: [Int]) -> List<List<Int>> {
+fn with_one_higher(lower: [Int]) -> List<Hand> {
   claim every hand in result {
     if is_hand(lower, lower.size) { is_hand(hand, lower.size + 1) }
   }
@@ -58,32 +59,33 @@ fn with_one_higher(lower: [Int]) -> List<List<Int>> {
 pub type Dealer {
   pub readonly size: HandSize,
   pub readonly wishes: Wishes,
-  pub readonly way_1_shapes: Set<Text>,  // the Way 1 of each puzzle so far
-  dealt: Set<(List<Int>, Int)>,          // their tags and prices
-  hands: List<List<Int>>,
+  hands: List<Hand>,
 
-  // A hand has nothing left at these grades, so it needn't be solved again to find that out.
-  spent: Set<(List<Int>, Int)>,
+  // The cards so far: the shape of each one's Way 1, and the hand that it came from.
+  pub readonly dealt: Map<Text, Hand>,
+
+  // Each of these hands has no new Way 1 at that grade. This saves solving it again to find out.
+  spent_grades: Set<(Hand, Grade)>,
 }
   claim every hand in @hands { is_hand(hand, @size) and are_in_reach(hand, @wishes.limits) }
   claim every hand: [Int] {
     if is_hand(hand, @size) and are_in_reach(hand, @wishes.limits) { @hands.has(hand) }
   }
   claim every possible: Puzzle {
-    if @spent.has((possible.tags, possible.grade())) and is_target(possible, @wishes) {
-      way_1_is_used(possible, @way_1_shapes)
+    if @spent_grades.has((possible.tags, possible.grade())) and is_target(possible, @wishes) {
+      way_1_is_dealt(possible, @dealt)
     }
   }
 
-pub spec fn way_1_is_used(possible: Puzzle, shapes: Set<Text>) -> Bool {
-  any used in shapes { used == way_1_shape_text(possible) }
+pub spec fn way_1_is_dealt(possible: Puzzle, dealt: Map<Text, Hand>) -> Bool {
+  any used, _ in dealt { used == way_1_shape_text(possible) }
 }
 
 pub fn Dealer.new(size: HandSize, wishes: Wishes) -> Dealer {
-  claim result.size == size and result.wishes == wishes and result.way_1_shapes.is_empty()
+  claim result.size == size and result.wishes == wishes and result.dealt.is_empty()
 
   hands = all_hands(size).filter(hand => hand.all(tag => wishes.limits.reaches(tag)))
-  Dealer { size, wishes, way_1_shapes: Set(), dealt: Set(), hands, spent: Set() }
+  Dealer { size, wishes, hands, dealt: Map(), spent_grades: Set() }
 }
 
 // Whether no hand can make a puzzle of this grade that has a new Way 1.
@@ -92,7 +94,7 @@ pub spec fn Dealer.has_run_out(self, grade: Int) -> Bool {
     if is_hand(possible.tags, @size)
         and is_target(possible, @wishes)
         and possible.grade() == grade {
-      way_1_is_used(possible, @way_1_shapes)
+      way_1_is_dealt(possible, @dealt)
     }
   }
 }
@@ -106,53 +108,79 @@ pub fn Dealer.deal(edit self, grade: Grade, edit rng: Rng, before_solving: fn())
   }
 
   claim if succeeds and result is some(chosen) {
-    not way_1_is_used(chosen, old @way_1_shapes) and every other: Puzzle {
-      way_1_is_used(other, @way_1_shapes)
-        == (way_1_is_used(other, old @way_1_shapes) or have_same_way_1(other, chosen))
+    not way_1_is_dealt(chosen, old @dealt) and every other: Puzzle {
+      way_1_is_dealt(other, @dealt)
+        == (way_1_is_dealt(other, old @dealt) or have_same_way_1(other, chosen))
     }
   }
 
-  claim if succeeds and result is none {
-    identical(@way_1_shapes, old @way_1_shapes) and @has_run_out(grade)
-  }
+  claim if succeeds and result is none { identical(@dealt, old @dealt) and @has_run_out(grade) }
 
   if is_ruled_out(grade, @wishes) { return none }
   rng.shuffle(edit @hands)
-  for at, hand in @hands {
-    invariant every earlier in @hands[..at] {
-      @spent.has((earlier, grade)) or falls_short(earlier, grade, @wishes.min_price)
-    }
+  for at in 0..@hands.size {
+    invariant every earlier in @hands[..at] { @can_skip(earlier, grade) }
 
-    if @spent.has((hand, grade)) or falls_short(hand, grade, @wishes.min_price) { continue }
+    if @can_skip(@hands[at], grade) { continue }
     before_solving()
-    found = targets_in(hand, @wishes)
-    fresh = without_repeats(found, @way_1_shapes)
-
-    // So a grade that `fresh` lacks really has nothing left in this hand.
-    prove every possible: Puzzle {
-      if possible.tags == hand and is_target(possible, @wishes) {
-        way_1_is_used(possible, @way_1_shapes)
-          or any each in fresh { each.grade() == possible.grade() }
-      }
-    }
-
-    for other in all_grades {
-      if fresh.all(each => each.grade() != other) { _ = @spent.add((copy hand, other)) }
-    }
-
-    undealt = found.filter(each => not @dealt.has((each.tags, each.price)))
-    chosen = draw(grade, fresh, undealt, edit rng) else continue
-    @remember(chosen)
+    found = targets_in(@hands[at], @wishes)
+    @mark_spent_grades(@hands[at], found)
+    chosen = @draw(found.filter(each => each.grade() == grade), edit rng) else continue
+    @dealt[chosen.way_1_shape()] = chosen.tags
     return chosen
   }
 
   none
 }
 
-fn Dealer.remember(edit self, chosen: Puzzle) {
-  _ = @way_1_shapes.add(chosen.way_1_shape())
-  _ = @dealt.add((chosen.tags, chosen.price))
+// Whether it's clear, without solving the hand, that it has nothing new at this grade.
+fn Dealer.can_skip(self, hand: Hand, grade: Grade) -> Bool {
+  @spent_grades.has((hand, grade)) or falls_short(hand, grade, @wishes.min_price)
 }
+
+// Marks each grade at which the hand, whose targets are `found`, has no new Way 1.
+fn Dealer.mark_spent_grades(edit self, hand: Hand, found: [Puzzle]) {
+  proved require every possible: Puzzle {
+    if possible.tags == hand and is_target(possible, @wishes) { found.has(possible) }
+  }
+
+  claim identical(self, Dealer { ..old self, spent_grades: @spent_grades })
+  claim every spent in old @spent_grades { @spent_grades.has(spent) }
+  claim every grade: Grade {
+    @spent_grades.has((hand, grade))
+      or any each in found { each.grade() == grade and not way_1_is_dealt(each, @dealt) }
+  }
+
+  for grade in all_grades {
+    if not found.any(each => each.grade() == grade and not @has_dealt_way_1(each)) {
+      _ = @spent_grades.add((hand, grade))
+    }
+  }
+}
+
+// Returns one of the candidates that has a new Way 1.
+//
+// The last line alone would be right, but would change the packs that teachers' seeds give. To keep
+// those, there's a first try that leaves out only the very cards that were dealt.
+fn Dealer.draw(self, candidates: [Puzzle], edit rng: Rng) -> Puzzle? {
+  claim if result is some(drawn) { candidates.has(drawn) and not way_1_is_dealt(drawn, @dealt) }
+  claim if result is none {
+    every each in candidates { way_1_is_dealt(each, @dealt) }
+  }
+
+  first_try = rng.choice(candidates.filter(each => not @has_dealt_card(each)))
+  if first_try is some(drawn) and not @has_dealt_way_1(drawn) { return drawn }
+  rng.choice(candidates.filter(each => not @has_dealt_way_1(each)))
+}
+
+fn Dealer.has_dealt_way_1(self, card: Puzzle) -> Bool {
+  claim result == way_1_is_dealt(card, @dealt)
+
+  @dealt.has(card.way_1_shape())
+}
+
+// Whether its Way 1 was dealt, and from this same hand.
+fn Dealer.has_dealt_card(self, card: Puzzle) -> Bool { @dealt.get(card.way_1_shape()) == card.tags }
 
 fn targets_in(hand: [Int], wishes: Wishes) -> List<Puzzle> {
   proved require are_in_reach(hand, wishes.limits)
@@ -163,26 +191,6 @@ fn targets_in(hand: [Int], wishes: Wishes) -> List<Puzzle> {
   }
 
   targets(hand.map(tag => Positive(tag)), wishes)
-}
-
-fn without_repeats(puzzles: [Puzzle], shapes: Set<Text>) -> List<Puzzle> {
-  claim every each in result { puzzles.has(each) and not way_1_is_used(each, shapes) }
-  claim every each in puzzles { result.has(each) or way_1_is_used(each, shapes) }
-
-  puzzles.filter(each => not shapes.has(each.way_1_shape()))
-}
-
-// Returns one of `fresh` at this grade. The first try is among all that are `undealt`, repeats
-// included, since drawing just from `fresh` would change the packs that teachers' seeds give.
-fn draw(grade: Grade, fresh: [Puzzle], undealt: [Puzzle], edit rng: Rng) -> Puzzle? {
-  claim if result is some(drawn) { fresh.has(drawn) and drawn.grade() == grade }
-  claim if result is none {
-    every each in fresh { each.grade() != grade }
-  }
-
-  first_try = rng.choice(undealt.filter(each => each.grade() == grade))
-  if first_try is some(drawn) and fresh.has(drawn) { return drawn }
-  rng.choice(fresh.filter(each => each.grade() == grade))
 }
 
 // A card needs its grade's own operation, so there's no use solving hands if that isn't allowed.

@@ -27,7 +27,7 @@ test "hands that fall short are passed over without losing a card" {
   while dealer.deal(grade, edit rng, () => {}) is not none {}
 
   solved = all_hands(3).flat_map(hand => targets(hand.map(tag => Positive(tag)), dealer.wishes))
-  expect dealer.way_1_shapes
+  expect Set.of(dealer.dealt.keys())
     == Set.of(solved.filter(each => each.grade() == grade).map(each => each.way_1_shape()))
 }
 

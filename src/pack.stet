@@ -2,7 +2,7 @@
 part proofs/pack
 
 import random { Rng }
-import ./dealing { Dealer, HandSize, is_hand, way_1_is_used }
+import ./dealing { Dealer, HandSize, is_hand, way_1_is_dealt }
 import ./grade { Grade, all_grades }
 import ./limits { are_in_reach }
 import ./puzzle {
@@ -134,13 +134,13 @@ pub fn from_deals(
   while turns.whose_turn(count) is some(grade) {
     invariant every card in turns.pack { is_hand(card.tags, size) and is_target(card, wishes) }
     invariant every possible: Puzzle {
-      way_1_is_used(possible, dealer.way_1_shapes) == way_1_is_in(possible, turns.pack)
+      way_1_is_dealt(possible, dealer.dealt) == way_1_is_in(possible, turns.pack)
     }
 
     invariant no_way_1_repeats(turns.pack) and turns.pack.size <= max(count, 0)
     invariant every possible: Puzzle {
       if is_hand(possible.tags, size) and is_target(possible, wishes) {
-        turns.waiting.has(possible.grade()) or way_1_is_used(possible, dealer.way_1_shapes)
+        turns.waiting.has(possible.grade()) or way_1_is_dealt(possible, dealer.dealt)
       }
     }
 
