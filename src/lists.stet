@@ -1,6 +1,7 @@
 // Refuses a list that was given in pieces. This needs the command line's own words, since cli
 // keeps just the last use of an option, and takes a number for a tag wherever it stands.
 import cli
+import ./messages
 
 pub fn check_whole(arguments: [Text]) {
   words = arguments[..arguments.find("--") else arguments.size]
@@ -24,7 +25,7 @@ fn check_once(option: Literal, example: Literal, words: [Text]) {
 }
 
 fn refusal(fault: LogLine, advice: LogLine) -> cli.Error {
-  cli.invalid("asking-price", "{fault}. Give one list with commas, as in {advice}")
+  messages.wrong_argument("{fault}. Give one list with commas, as in {advice}")
 }
 
 // Returns none unless the words start with --tables and its value.

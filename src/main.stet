@@ -2,12 +2,12 @@
 import cli
 import io
 import random
-import system
 import ./clue
 import ./dealing { HandSize, is_hand }
 import ./expression { TooLarge }
 import ./limits { Limits, are_in_reach, is_in_reach, no_limits }
 import ./lists
+import ./messages
 import ./notice { Notice }
 import ./pack { no_way_1_repeats, way_1_is_in, keeps_up }
 import ./puzzle { Positive, Puzzle, Tags, max_tags }
@@ -86,18 +86,18 @@ fn check_reach(tags: [Int], price: Int?, option: Literal, limits: Limits) {
   claim succeeds == (are_in_reach(tags, limits) and is_in_reach(price else 1, limits))
 
   if not tags.all(tag => limits.reaches(tag)) {
-    fail cli.invalid("asking-price", "a tag is above --up-to")
+    fail messages.wrong_argument("a tag is above --up-to")
   }
 
   if price is some(given) and not limits.reaches(given) {
-    fail cli.invalid("asking-price", "{option} is above --up-to")
+    fail messages.wrong_argument("{option} is above --up-to")
   }
 }
 
 // Says once why some of these cards were saved without the clue that was asked for.
 fn explain_missing_clues(saved: [Puzzle]) {
   if saved.any(each => clue.on_card(each, wants_clue: true) is none) {
-    io.print_error("asking-price: one-step cards have no clue, as it would be the answer")
+    messages.say("one-step cards have no clue, as it would be the answer")
   }
 }
 
@@ -118,7 +118,7 @@ fn solve(tags: Tags, options: Solve, limits: Limits, support: Support) {
   if not support.clue { return }
 
   step = clue.of(found) else {
-    io.print_error("asking-price: there's no clue, since the price is on a tag")
+    messages.say("there's no clue, since the price is on a tag")
     return
   }
 
@@ -177,7 +177,7 @@ fn choose_pack(tags: TagsOrNone, options: Cards, wishes: Wishes, seed: Int) -> L
   }
 
   if options.deal is not none {
-    fail cli.invalid("asking-price", "give tags or --deal, not both")
+    fail messages.wrong_argument("give tags or --deal, not both")
   }
 
   pack.from_tags(tags.sorted(), wishes, options.count, edit rng)
@@ -236,7 +236,7 @@ fn read_command() -> Command {
   }
 
   arguments = Env.args().map(argument => argument.text())
-  command = cli.read<Command>("asking-price") catch e {
+  command = cli.read<Command>(messages.program_name) catch e {
     lists.check_whole(arguments)  // A list in pieces may be the cause, as of too many tags.
     fail e
   }
@@ -255,11 +255,12 @@ fn run(command: Command) {
 }
 
 fn report_error(exit_code: u8, message: Str) -> u8 {
-  io.report(exit_code, "asking-price: {system.unquoted_line(message)}")
+  messages.say(message)
+  exit_code
 }
 
 fn give_seed(seed: Int) {
-  Log.line("asking-price: to finish this pack, run the command again with --seed {seed}")
+  messages.say("to finish this pack, run the command again with --seed {seed}")
 }
 
 fn report_unfinished(failure: Unfinished) -> u8 {

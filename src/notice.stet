@@ -1,5 +1,5 @@
 // Tells the teacher that a slow deal isn't stuck.
-import io
+import ./messages
 
 const quiet_time = 2s
 
@@ -9,6 +9,6 @@ pub fn Notice.new() -> Notice { Notice { due: Clock.monotonic() + quiet_time } }
 
 pub fn Notice.print_if_due(edit self) {
   if @is_printed or Clock.monotonic() < @due { return }
-  io.print_error("asking-price: still dealing, which may take a minute or two")
+  messages.say("still dealing, which may take a minute or two")
   @is_printed = true
 }
