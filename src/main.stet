@@ -2,11 +2,11 @@
 import cli
 import io
 import random
+import ./arguments
 import ./clue
 import ./dealing { HandSize, is_hand }
 import ./expression { TooLarge }
-import ./limits { Limits, are_in_reach, is_in_reach, no_limits }
-import ./lists
+import ./limits { Limits, are_in_reach, no_limits }
 import ./messages
 import ./notice { Notice }
 import ./pack { no_way_1_repeats, way_1_is_in, keeps_up }
@@ -81,19 +81,6 @@ fn too_few(message: Str, wishes: Wishes) -> NoPuzzle {
 
 fn print(text: Str) { io.with_stdout(add => add(text)) }
 
-// Refuses a tag or a price that's above --up-to. `option` is the one that gave the price.
-fn check_reach(tags: [Int], price: Int?, option: Literal, limits: Limits) {
-  claim succeeds == (are_in_reach(tags, limits) and is_in_reach(price else 1, limits))
-
-  if not tags.all(tag => limits.reaches(tag)) {
-    fail messages.wrong_argument("a tag is above --up-to")
-  }
-
-  if price is some(given) and not limits.reaches(given) {
-    fail messages.wrong_argument("{option} is above --up-to")
-  }
-}
-
 // Says once why some of these cards were saved without the clue that was asked for.
 fn explain_missing_clues(saved: [Puzzle]) {
   if saved.any(each => clue.on_card(each, wants_clue: true) is none) {
@@ -107,7 +94,7 @@ fn solve(tags: Tags, options: Solve, limits: Limits, support: Support) {
     card.limits == limits and wants_clue == support.clue
   }
 
-  check_reach(tags, options.price, "--price", limits)
+  arguments.check_reach(tags, options.price, "--price", limits)
   found = puzzle.solve(tags.sorted(), limits, options.price) else {
     ending = if limits == no_limits { "" } else { " within these limits" }
     fail NoPuzzle { message: "{options.price} can't be made from {report.tag_list(tags)}{ending}" }
@@ -135,7 +122,7 @@ fn list_targets(tags: Tags, asked: Request, limits: Limits) {
     has_every_target(listed, tags.sorted(), asked.wishes(limits))
   }
 
-  check_reach(tags, asked.min_price, "--min-price", limits)
+  arguments.check_reach(tags, asked.min_price, "--min-price", limits)
   wanted = asked.wishes(limits)
   found = targets.targets(tags.sorted(), wanted)
   if found.is_empty() { fail too_few("no price fits. {widening_hint}", wanted) }
@@ -213,7 +200,7 @@ fn make_cards(tags: TagsOrNone, options: Cards, asked: Request, limits: Limits, 
     }
   }
 
-  check_reach(tags, asked.min_price, "--min-price", limits)
+  arguments.check_reach(tags, asked.min_price, "--min-price", limits)
   seed = options.seed else Random.below(1_000_000)
   wanted = asked.wishes(limits)
   chosen = choose_pack(tags, options, wanted, seed)
@@ -235,13 +222,13 @@ fn read_command() -> Command {
     any cli.read<Command>(_, _, _, _, _) returned given { identical(given, result) }
   }
 
-  arguments = Env.args().map(argument => argument.text())
+  words = Env.args().map(argument => argument.text())
   command = cli.read<Command>(messages.program_name) catch e {
-    lists.check_whole(arguments)  // A list in pieces may be the cause, as of too many tags.
+    arguments.check_lists_are_whole(words)  // One in pieces may be the cause, as of too many tags.
     fail e
   }
 
-  lists.check_whole(arguments)
+  arguments.check_lists_are_whole(words)
   command
 }
 

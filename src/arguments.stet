@@ -1,9 +1,24 @@
-// Refuses a list that was given in pieces. This needs the command line's own words, since cli
-// keeps just the last use of an option, and takes a number for a tag wherever it stands.
+// Checks the command line for the mistakes that cli can't find from its types alone.
 import cli
+import ./limits { Limits, are_in_reach, is_in_reach }
 import ./messages
 
-pub fn check_whole(arguments: [Text]) {
+// Refuses a tag or a price that's above --up-to. `option` is the one that gave the price.
+pub fn check_reach(tags: [Int], price: Int?, option: Literal, limits: Limits) {
+  claim succeeds == (are_in_reach(tags, limits) and is_in_reach(price else 1, limits))
+
+  if not tags.all(tag => limits.reaches(tag)) {
+    fail messages.wrong_argument("a tag is above --up-to")
+  }
+
+  if price is some(given) and not limits.reaches(given) {
+    fail messages.wrong_argument("{option} is above --up-to")
+  }
+}
+
+// Refuses a list that was given in pieces. This needs the command line's own words, since cli
+// keeps just the last use of an option, and takes a number for a tag wherever it stands.
+pub fn check_lists_are_whole(arguments: [Text]) {
   words = arguments[..arguments.find("--") else arguments.size]
   for at in 0..words.size {
     if word_after_tables(words[at..]) is some(next) and starts_like_a_tag(next) {
