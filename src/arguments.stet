@@ -1,7 +1,24 @@
 // Checks the command line for the mistakes that cli can't find from its types alone.
 import cli
+import ./dealing { HandSize }
 import ./limits { Limits, are_in_reach, is_in_reach }
 import ./messages
+import ./pack { TagSource }
+import ./puzzle { Positive, max_tags }
+
+const usual_hand_size = 4
+
+pub type TagsOrNone = List<Positive> where it.size <= max_tags, "give at most five tags"
+
+// Refuses tags that come with --deal.
+pub fn tag_source(tags: TagsOrNone, deal: HandSize?) -> TagSource {
+  if tags.is_empty() { return :dealt(deal else usual_hand_size) }
+  if deal is not none {
+    fail messages.wrong_argument("give tags or --deal, not both")
+  }
+
+  :given(tags.sorted())
+}
 
 // Refuses a tag or a price that's above --up-to. `option` is the one that gave the price.
 pub fn check_reach(tags: [Int], price: Int?, option: Literal, limits: Limits) {

@@ -1,20 +1,19 @@
-// The command line: its options, its messages and its exit codes.
+// The three commands: their options, the steps that each takes, its messages and its exit codes.
 import cli
 import io
-import random
-import ./arguments
+import ./arguments { TagsOrNone }
 import ./clue
-import ./dealing { HandSize, is_hand }
+import ./dealing { HandSize }
 import ./expression { TooLarge }
-import ./limits { Limits, are_in_reach, no_limits }
+import ./limits { Limits, no_limits }
 import ./messages
 import ./notice { Notice }
-import ./pack { no_way_1_repeats, way_1_is_in, keeps_up }
-import ./puzzle { Positive, Puzzle, Tags, max_tags }
+import ./pack
+import ./puzzle { Positive, Puzzle, Tags }
 import ./report
 import ./request { Request }
 import ./saving
-import ./targets { Wishes, has_every_target, is_target }
+import ./targets { Wishes, has_every_target }
 
 // No command saves a card before that puzzle's key is in the same folder, or writes any other file.
 claim before saving.save_card(folder, asked, wants_clue) {
@@ -32,8 +31,6 @@ type Command =
   | targets(tags: Tags, Request, Limits)
   // choose prices and save their cards and keys. With no tags, it deals some
   | cards(tags: TagsOrNone, Cards, Request, Limits, Support)
-
-type TagsOrNone = List<Positive> where it.size <= max_tags, "give at most five tags"
 
 data Solve {
   price: Positive,  // the number to make
@@ -129,91 +126,54 @@ fn list_targets(tags: Tags, asked: Request, limits: Limits) {
   print(report.targets(found))
 }
 
-// Whether the pack that was asked for could have this card.
-spec fn fits(card: Puzzle, tags: TagsOrNone, options: Cards, wishes: Wishes) -> Bool {
-  has_right_tags = if tags.is_empty() {
-    is_hand(card.tags, options.deal else 4)
-  } else {
-    card.tags == tags.sorted()
-  }
-
-  has_right_tags and is_target(card, wishes)
-}
-
-fn choose_pack(tags: TagsOrNone, options: Cards, wishes: Wishes, seed: Int) -> List<Puzzle> {
-  proved require are_in_reach(tags, wishes.limits)
-  claim if succeeds { no_way_1_repeats(result) and result.size <= options.count }
-  claim if succeeds {
-    every card in result { fits(card, tags, options, wishes) }
-  }
-
-  // A pack is only short, and a grade only falls behind, when no card that fits is left for it.
-  claim if succeeds {
-    every possible: Puzzle {
-      if fits(possible, tags, options, wishes) and not way_1_is_in(possible, result) {
-        result.size == options.count and keeps_up(possible.grade(), result)
-      }
-    }
-  }
-
-  var rng = random.new(seed)
-  if tags.is_empty() {
-    size = options.deal else 4
-    var slow = Notice()
-    return pack.from_deals(size, wishes, options.count, edit rng, () => slow.print_if_due())
-  }
-
-  if options.deal is not none {
-    fail messages.wrong_argument("give tags or --deal, not both")
-  }
-
-  pack.from_tags(tags.sorted(), wishes, options.count, edit rng)
-}
-
-fn save_pack(folder: Path, chosen: [Puzzle], seed: Int, support: Support) {
-  saved = chosen.map(each => (each, saving.save(folder, each, support.clue)))
-
-  // If the reader has gone, `print` would end the program before the seed could be given.
-  io.write_stdout(report.cards(saved, seed))
-}
-
 fn make_cards(tags: TagsOrNone, options: Cards, asked: Request, limits: Limits, support: Support) {
   claim before saving.save(_, card, _) { asked.allows(card.price) and card.limits == limits }
   claim before saving.save(_, _, wants_clue) { wants_clue == support.clue }
 
   // The pack is chosen for the teacher's own request, and is only called short if it is.
-  claim before choose_pack(given_tags, given_options, wishes, _) {
-    given_tags == tags and identical(given_options, options) and wishes == asked.wishes(limits)
+  claim before pack.choose(source, _, _, _, _) {
+    match source {
+      :given(on_every_card) => on_every_card == tags.sorted()
+      :dealt(size) => tags.is_empty() and size == (options.deal else 4)
+    }
+  }
+
+  claim before pack.choose(_, wishes, count, _, _) {
+    wishes == asked.wishes(limits) and count == options.count
   }
 
   // It gets the seed that was given too, so nothing that it's passed depends on --clue.
-  claim before choose_pack(_, _, _, used) { options.seed is none or options.seed == used }
+  claim before pack.choose(_, _, _, used, _) { options.seed is none or options.seed == used }
 
   claim if fails NoPuzzle(_) {
-    any choose_pack(_, _, _, _) returned chosen { chosen.size < options.count }
+    any pack.choose(_, _, _, _, _) returned chosen { chosen.size < options.count }
   }
 
   // Nothing is saved unless the whole pack was found.
   claim before saving.save(_, card, _) {
-    any choose_pack(_, _, _, _) returned chosen {
+    any pack.choose(_, _, _, _, _) returned chosen {
       chosen.size == options.count and chosen.has(card)
     }
   }
 
   arguments.check_reach(tags, asked.min_price, "--min-price", limits)
+  source = arguments.tag_source(tags, options.deal)
   seed = options.seed else Random.below(1_000_000)
   wanted = asked.wishes(limits)
-  chosen = choose_pack(tags, options, wanted, seed)
+  var slow = Notice()
+  chosen = pack.choose(source, wanted, options.count, seed, () => slow.print_if_due())
   if chosen.size < options.count {
     shortfall = "found {chosen.size} of {options.count.with_noun("card", "cards")}"
     hint = if chosen.is_empty() { widening_hint } else { "{widening_hint}, or a lower --count" }
     fail too_few("{shortfall}, so nothing was saved. {hint}", wanted)
   }
 
-  save_pack(options.out.path(), chosen, seed, support) catch cause {
+  saved = saving.save_pack(options.out.path(), chosen, support.clue) catch cause {
     fail Unfinished { cause, seed }
   }
 
+  // If the reader has gone, `print` would end the program before the seed could be given.
+  io.write_stdout(report.cards(saved, seed)) catch cause { fail Unfinished { cause, seed } }
   if support.clue { explain_missing_clues(chosen) }
 }
 
@@ -259,8 +219,8 @@ fn report_unfinished(failure: Unfinished) -> u8 {
 
 fn main() -> u8 {
   // Once a whole pack has been chosen, the command doesn't fail without giving that pack's seed.
-  claim after choose_pack(_, options, _, seed) returned chosen {
-    chosen.size < options.count or result == 0 or give_seed(seed) called
+  claim after pack.choose(_, _, count, seed, _) returned chosen {
+    chosen.size < count or result == 0 or give_seed(seed) called
   }
 
   // Each command gets the request and the limits just as they were read.

@@ -6,9 +6,13 @@ import ./dealing { Dealer, HandSize, is_hand, way_1_is_dealt }
 import ./grade { Grade, all_grades }
 import ./limits { are_in_reach }
 import ./puzzle {
-  Puzzle, Tags, have_same_way_1, way_1_fixes_the_price, way_1_shape_text, ways_and_grade_are_fixed,
+  Positive, Puzzle, Tags, have_same_way_1, way_1_fixes_the_price, way_1_shape_text,
+  ways_and_grade_are_fixed,
 }
 import ./targets { Wishes, has_every_target, is_target, targets }
+
+// Every card has the tags that the teacher gave, or each is dealt a hand of its own.
+pub type TagSource = given(Tags) | dealt(HandSize)
 
 pub spec fn no_way_1_repeats(cards: [Puzzle]) -> Bool {
   cards.all_distinct(card => way_1_shape_text(card))
@@ -25,8 +29,48 @@ pub spec fn keeps_up(grade: Int, cards: [Puzzle]) -> Bool {
   every other in 1..=4 { count_at(other, cards) <= count_at(grade, cards) + 1 }
 }
 
+// Whether the pack that was asked for could have this card.
+pub spec fn fits(card: Puzzle, source: TagSource, wishes: Wishes) -> Bool {
+  has_right_tags = match source {
+    :given(tags) => card.tags == tags
+    :dealt(size) => is_hand(card.tags, size)
+  }
+
+  has_right_tags and is_target(card, wishes)
+}
+
+// A deal can be slow, so it calls `before_solving` for each hand that it solves.
+pub fn choose(
+  source: TagSource,
+  wishes: Wishes,
+  count: Positive,
+  seed: Int,
+  before_solving: fn(),
+) -> List<Puzzle> {
+  proved require if source is :given(tags) { are_in_reach(tags, wishes.limits) }
+  claim if succeeds { no_way_1_repeats(result) and result.size <= count }
+  claim if succeeds {
+    every card in result { fits(card, source, wishes) }
+  }
+
+  // A pack is only short, and a grade only falls behind, when no card that fits is left for it.
+  claim if succeeds {
+    every possible: Puzzle {
+      if fits(possible, source, wishes) and not way_1_is_in(possible, result) {
+        result.size == count and keeps_up(possible.grade(), result)
+      }
+    }
+  }
+
+  var rng = random.new(seed)
+  match source {
+    :given(tags) => from_tags(tags, wishes, count, edit rng)
+    :dealt(size) => from_deals(size, wishes, count, edit rng, before_solving)
+  }
+}
+
 // Every card has these tags. Returns fewer than `count` only if no more prices fit.
-pub fn from_tags(tags: Tags, wishes: Wishes, count: Int, edit rng: Rng) -> List<Puzzle> {
+fn from_tags(tags: Tags, wishes: Wishes, count: Int, edit rng: Rng) -> List<Puzzle> {
   proved require are_in_reach(tags, wishes.limits)
   claim if succeeds {
     every card in result { card.tags == tags and is_target(card, wishes) }
@@ -96,7 +140,7 @@ fn draw_puzzle(edit pool: List<Puzzle>, grade: Grade) -> Puzzle? {
 }
 
 // Each card is dealt its own tags. Returns fewer than `count` only if no hand has a new Way 1.
-pub fn from_deals(
+fn from_deals(
   size: HandSize,
   wishes: Wishes,
   count: Int,

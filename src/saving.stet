@@ -28,6 +28,11 @@ fn limits_suffix(limits: Limits) -> Text {
 
 fn file_in(folder: Path, name: Str) -> Path { "{folder}/{name}" }
 
+// Returns each puzzle with the name of its card's file.
+pub fn save_pack(folder: Path, pack: [Puzzle], wants_clue: Bool) -> List<(Puzzle, Text)> {
+  pack.map(puzzle => (puzzle, save(folder, puzzle, wants_clue)))
+}
+
 // Returns the name of the card's file.
 pub fn save(folder: Path, puzzle: Puzzle, wants_clue: Bool) -> Text {
   claim if succeeds { save_card(folder, puzzle, wants_clue) returned _ }
