@@ -1,4 +1,4 @@
-import ./helpers { parse, solved, with_ops }
+import ./helpers { SmallHand, parse, solved, with_ops }
 import ./limits { Limits, no_limits }
 import ./puzzle { Tags }
 
@@ -56,9 +56,6 @@ fn expect_clues_as_read(tags: Tags, limits: Limits) {
       == (if step == way { none } else { step })
   }
 }
-
-type SmallTag = Int where 1 <= it <= 12
-type SmallHand = List<SmallTag> where 1 <= it.size <= 4
 
 test "every clue is what a teacher would read off Way 1" (hand: SmallHand) {
   set_time_limit(120s)

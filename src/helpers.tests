@@ -3,6 +3,9 @@ import ./limits { Limits, Operations, Table, Tables, no_limits }
 import ./puzzle { Puzzle, Tags }
 import ./request { Request }
 
+pub type SmallTag = Int where 1 <= it <= 12  // Small numbers give the most coincidences.
+pub type SmallHand = List<SmallTag> where 1 <= it.size <= 4
+
 pub const usual = Request {}.wishes(no_limits)
 
 pub fn solved(tags: Tags, price: Int, limits: Limits = no_limits) -> Puzzle {

@@ -6,7 +6,7 @@
 import random
 import ./expression { Expression, Operation }
 import ./grade { grade_of }
-import ./helpers { calculate }
+import ./helpers { SmallHand, calculate }
 import ./limits { Limits, Operations, Table, Tables }
 import ./puzzle { Positive, Tags, puzzles_between }
 
@@ -168,9 +168,6 @@ fn expect_same_as_model(tags: Tags, class: Class = Class {}) {
     expect ways.values().min() == Int(each.grade())
   }
 }
-
-type SmallTag = Int where 1 <= it <= 12  // Small numbers give the most coincidences.
-type SmallHand = List<SmallTag> where 1 <= it.size <= 4
 
 test "up to four tags agree with the model" (hand: SmallHand) {
   set_time_limit(120s)

@@ -62,11 +62,11 @@ test "a grade that only one hand can make still has its turn" {
 }
 
 type Few = Int where 1 <= it <= 6
-type SmallHand = Int where 2 <= it <= 4
+type SmallHandSize = Int where 2 <= it <= 4
 
 test "every card is different, and fits the wishes" (
   seed: u8,
-  size: SmallHand,
+  size: SmallHandSize,
   count: Few,
   max_ways: Few,
   grade: Grade?,
@@ -101,7 +101,7 @@ type Many = Int where 1 <= it <= 60
 
 test "no Way 1 comes twice, and a pack is only short or uneven for want of a new one" (
   seed: u8,
-  size: SmallHand,
+  size: SmallHandSize,
   count: Many,
   max_ways: Few,
   up_to: LowLimit,

@@ -1,5 +1,5 @@
 import ./expression { TooLarge }
-import ./helpers { solved, with_ops, with_tables }
+import ./helpers { SmallHand, solved, with_ops, with_tables }
 import ./limits { no_limits }
 
 fn ways(tags: Tags, price: Int, limits: Limits = no_limits) -> List<Text> {
@@ -47,9 +47,6 @@ fn results_total(way: Expression) -> Int {
   :step(_, left, right, value) = way else return 0
   value + results_total(left.value) + results_total(right.value)
 }
-
-type SmallTag = Int where 1 <= it <= 12
-type SmallHand = List<SmallTag> where 1 <= it.size <= 4
 
 fn expect_best_arrangements(tags: Tags, limits: Limits) {
   var shown = Map<Text, Expression>()

@@ -24,10 +24,6 @@ test "$status" -eq 1
 grep -q 'found 1 of 2 cards' out
 test ! -e rare
 
-# An ordinary request for an older class, though no hand has a card for it at grade 1 or 2.
-timeout 10 "$PROGRAM" cards --deal 5 --min-price 100 --seed 1 --out older > out
-test "$(ls older/*.card.svg | wc -l)" -eq 5
-
 # If the table can't be printed, the seed is still given.
 status=0
 "$PROGRAM" cards --seed 7 --out unlisted > /dev/full 2> out || status=$?

@@ -1,5 +1,6 @@
 #!/usr/bin/env python3
 """Times the built program's deals: an ordinary one is quick, and a slow one soon says so."""
+import glob
 import os
 import select
 import subprocess
@@ -8,12 +9,13 @@ from itertools import combinations
 NOTICE = "asking-price: still dealing, which may take a minute or two\n"
 
 
-def command(options):
-    return [os.environ["PROGRAM"], "cards", *options.split(), "--seed", "1", "--out", "week"]
+def command(options, folder="week"):
+    return [os.environ["PROGRAM"], "cards", *options.split(), "--seed", "1", "--out", folder]
 
 
-def deal(options, seconds):
-    return subprocess.run(command(options), capture_output=True, encoding="utf-8", timeout=seconds)
+def deal(options, seconds, folder="week"):
+    words = command(options, folder)
+    return subprocess.run(words, capture_output=True, encoding="utf-8", timeout=seconds)
 
 
 def check_says_it_is_slow(options):
@@ -29,8 +31,12 @@ for size in 3, 4, 5:
     for low in 10, 40, 60, 70, 80, 83, 84, 100, 200, 500:
         assert deal(f"--deal {size} --min-price {low}", 10).returncode == 0
 
-for options in "", "--deal 2", "--deal 3", "--deal 5 --min-price 100":
+for options in "", "--deal 2", "--deal 3":
     assert deal(options, 10).stderr == "", options
+
+# An ordinary request for an older class, though no hand has a card for it at grade 1 or 2.
+older = deal("--deal 5 --min-price 100", 10, "older")
+assert older.stderr == "" and len(glob.glob("older/*.card.svg")) == 5
 
 # Five cards of four tags, under every choice of operations. Some of these have no pack.
 for count in 1, 2, 3, 4:
