@@ -6,7 +6,7 @@ import ./expression { Expression }
 import ./grade { Grade }
 import ./limits { Limits }
 import ./puzzle { Puzzle }
-import ./report
+import ./wording
 
 const clue_height = 28
 
@@ -36,7 +36,7 @@ fn draw_question(
   color = grade_color(grade)
 
   // Each limit has a line above the small print, and the stall closes up to make room for it.
-  sentences = report.number_limits(limits)
+  sentences = wording.number_limits(limits)
   title_y = 112 - 8 * sentences.size
   stall_lift = 15 * sentences.size
   stars_y = 520 - line_height * sentences.size
@@ -51,7 +51,7 @@ fn draw_question(
     {clue_line(start, stars_y - clue_height)}{drawing.stars(grade, 105, stars_y)}
     {hint(grade, limits, stars_y + 7)}
     <text x="795" y="{stars_y + 7}" font-size="19" font-weight="bold" text-anchor="end">{challenge(way_count)}</text>
-    {drawing.lines(sentences, stars_y + 35)}<text x="{center}" y="556" font-size="16" fill="#666">{rules(limits)}</text>
+    {drawing.lines(sentences, stars_y + 35)}<text x="{center}" y="556" font-size="16" fill="#666">{wording.card_rules(limits)}</text>
     <text x="{center}" y="577" font-size="16" fill="#666">Rearranging a sum or a product doesn't make a new way.</text>
     """)
 }
@@ -62,15 +62,11 @@ table challenge(way_count: Int) -> Text {
   else => "Can you find all {way_count} ways?"
 }
 
-fn rules(limits: Limits) -> Text {
-  "Use {report.signs(limits.ops.listed)}, and each tag at most once. Every step must make a whole number above zero."
-}
-
 fn hint(grade: Grade, limits: Limits, y: Int) -> Html {
   enough = limits.ops.listed.filter(operation => Int(operation) < grade)
   if enough.is_empty() { return "" }
   """
-    <text x="174" y="{y}" font-size="19" text-anchor="start">It can be done with {report.signs(enough)}</text>
+    <text x="174" y="{y}" font-size="19" text-anchor="start">It can be done with {wording.signs(enough)}</text>
     """
 }
 

@@ -6,6 +6,7 @@ import ./limits { Limits }
 import ./puzzle { Puzzle }
 import ./report
 import ./tree
+import ./wording
 
 const sheet_height = 2 * half_sheet_height
 const margin = 24
@@ -25,7 +26,7 @@ pub fn draw(puzzle: Puzzle) -> Text {
   widest = trees.map(each => each.width).max() else panic("a puzzle has a solution")
   tallest = trees.map(each => each.height).max() else panic("a puzzle has a solution")
 
-  sentences = stated(puzzle.limits)
+  sentences = wording.key_limits(puzzle.limits)
   header_height = plain_header_height + line_height * sentences.size
 
   // All the trees have one scale. They shrink by up to a quarter before a column is given up.
@@ -86,16 +87,6 @@ fn row_tops(rows: Size, row_height: Int, header_height: Size) -> List<Int> {
   }
 
   tops
-}
-
-// A sentence for each limit.
-fn stated(limits: Limits) -> List<Text> {
-  var sentences = report.number_limits(limits)
-  if limits.ops.is_limit() {
-    sentences.insert(0, "Use {report.signs(limits.ops.listed)} only.")
-  }
-
-  sentences
 }
 
 fn header(puzzle: Puzzle, sentences: [Text], color: Str) -> Html {

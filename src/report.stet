@@ -1,8 +1,6 @@
-// What the commands print, and the words that cards and keys share.
+// What the commands print. Keys and file names write tags and counts in the same way.
 import unicode
-import ./expression { Operation }
 import ./grade { grade_of }
-import ./limits { Limits, max_times }
 import ./puzzle { Puzzle }
 
 pub fn tag_list(tags: [Int], separator: Str = " ") -> Text {
@@ -10,21 +8,6 @@ pub fn tag_list(tags: [Int], separator: Str = " ") -> Text {
 }
 
 pub fn way_count(puzzle: Puzzle) -> Text { puzzle.solutions.size.with_noun("way", "ways") }
-
-pub fn signs(operations: [Operation]) -> Text {
-  operations.map(operation => operation.sign).join(" ")
-}
-
-// A sentence for each limit on the numbers.
-pub fn number_limits(limits: Limits) -> List<Text> {
-  var sentences = List<Text>()
-  if limits.up_to is some(highest) { sentences.push("No number may be above {highest}.") }
-  if limits.tables is some(tables) {
-    sentences.push("Times tables: {tables.joined(", ")} (up to {max_times} times).")
-  }
-
-  sentences
-}
 
 pub fn solutions(puzzle: Puzzle) -> Text {
   heading =
