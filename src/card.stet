@@ -8,19 +8,63 @@ import ./limits { Limits }
 import ./puzzle { Puzzle }
 import ./wording
 
+// A plain card has no clue, and no limit on its numbers.
+const plain_title_y = 112
+const plain_sign_top = 150
+const plain_sign_height = 140
+
+// How far the title and the stall rise for each line of limits.
+const title_rise = 8
+const stall_rise = 15
+
 const clue_height = 28
+const sign_to_tags = 10
+const stars_to_limits = 35
+const limits_to_small_print = 1
+const small_print_y = 556
+const small_line_height = 21
+
+// From the middle of the stars down to the baseline of the words beside them.
+const stars_to_baseline = 7
+
+// How far down the card each part that can move goes.
+data Layout {
+  title_y: Int,
+  sign_top: Int,
+  sign_height: Int,
+  tags_top: Int,
+  clue_y: Int,
+  stars_y: Int,
+  limits_y: Int,
+}
+
+// A card has a fixed height, so what's added below the tags takes its room from the stall. That
+// rises for each line of limits, and its sign shrinks for a clue.
+fn Layout.new(limit_lines: Int, has_clue: Bool) -> Layout {
+  // The stall is laid out from the top down.
+  title_y = plain_title_y - title_rise * limit_lines
+  sign_top = plain_sign_top - stall_rise * limit_lines
+  sign_height = if has_clue { plain_sign_height - clue_height } else { plain_sign_height }
+  tags_top = sign_top + sign_height + sign_to_tags
+
+  // The words below it are laid out from the bottom up.
+  limits_y = small_print_y - limits_to_small_print - line_height * limit_lines
+  stars_y = limits_y - stars_to_limits
+  clue_y = stars_y - clue_height
+
+  Layout { title_y, sign_top, sign_height, tags_top, clue_y, stars_y, limits_y }
+}
 
 pub fn draw(puzzle: Puzzle, wants_clue: Bool = false) -> Text {
   claim before draw_question(_, _, _, _, _, drawn) { drawn == clue.on_card(puzzle, wants_clue) }
 
-  start = clue.on_card(puzzle, wants_clue)
   draw_question(
     puzzle.tags,
     puzzle.limits,
     puzzle.price,
     puzzle.grade(),
     puzzle.solutions.size,
-    start,
+    clue.on_card(puzzle, wants_clue),
   )
 }
 
@@ -31,35 +75,40 @@ fn draw_question(
   price: Int,
   grade: Grade,
   way_count: Int,
-  start: Expression?,
+  clue_step: Expression?,
 ) -> Text {
   color = grade_color(grade)
-
-  // Each limit has a line above the small print, and the stall closes up to make room for it.
-  sentences = wording.number_limits(limits)
-  title_y = 112 - 8 * sentences.size
-  stall_lift = 15 * sentences.size
-  stars_y = 520 - line_height * sentences.size
-
-  // A clue goes below the tags, and the sign gives up the room for it.
-  clue_room = if start is none { 0 } else { clue_height }
+  number_limits = wording.number_limits(limits)
+  layout = Layout(number_limits.size, has_clue: clue_step is not none)
   drawing.page("Make {price}", half_sheet_height, """
     {awning(color)}
-    {label("Make the asking price", center, title_y, size: 32, room: 600)}
-    {price_sign(price, color, top: 150 - stall_lift, height: 140 - clue_room)}
-    {hanging_tags(tags, top: 300 - stall_lift - clue_room)}
-    {clue_line(start, stars_y - clue_height)}{drawing.stars(grade, 105, stars_y)}
-    {hint(grade, limits, stars_y + 7)}
-    <text x="795" y="{stars_y + 7}" font-size="19" font-weight="bold" text-anchor="end">{challenge(way_count)}</text>
-    {drawing.lines(sentences, stars_y + 35)}<text x="{center}" y="556" font-size="16" fill="#666">{wording.card_rules(limits)}</text>
-    <text x="{center}" y="577" font-size="16" fill="#666">Rearranging a sum or a product doesn't make a new way.</text>
+    {label("Make the asking price", center, layout.title_y, size: 32, room: 600)}
+    {price_sign(price, color, layout.sign_top, layout.sign_height)}
+    {hanging_tags(tags, layout.tags_top)}
+    {clue_line(clue_step, layout.clue_y)}{drawing.stars(grade, 105, layout.stars_y)}
+    {hint(grade, limits, layout.stars_y + stars_to_baseline)}
+    {challenge(way_count, layout.stars_y + stars_to_baseline)}
+    {drawing.lines(number_limits, layout.limits_y)}{small_print(limits)}
     """)
 }
 
-table challenge(way_count: Int) -> Text {
+fn challenge(way_count: Int, y: Int) -> Html {
+  """
+    <text x="795" y="{y}" font-size="19" font-weight="bold" text-anchor="end">{challenge_words(way_count)}</text>
+    """
+}
+
+table challenge_words(way_count: Int) -> Text {
   1    => "There is just one way."
   2    => "Can you find both ways?"
   else => "Can you find all {way_count} ways?"
+}
+
+fn small_print(limits: Limits) -> Html {
+  """
+    <text x="{center}" y="{small_print_y}" font-size="16" fill="#666">{wording.card_rules(limits)}</text>
+    <text x="{center}" y="{small_print_y + small_line_height}" font-size="16" fill="#666">Rearranging a sum or a product doesn't make a new way.</text>
+    """
 }
 
 fn hint(grade: Grade, limits: Limits, y: Int) -> Html {
@@ -70,8 +119,8 @@ fn hint(grade: Grade, limits: Limits, y: Int) -> Html {
     """
 }
 
-fn clue_line(start: Expression?, y: Int) -> Html {
-  step = start else return ""
+fn clue_line(clue_step: Expression?, y: Int) -> Html {
+  step = clue_step else return ""
   """
     <text x="{center}" y="{y}" font-size="24" font-weight="bold">{clue.sentence(step)}</text>
 
