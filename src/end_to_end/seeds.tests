@@ -24,6 +24,20 @@ test "the seed that's printed repeats a deal, and another seed doesn't" with sce
   })
 }
 
+test "the week in README.md comes out as shown" with scenarios {
+  expected = """
+    price  grade  ways  tags        file
+       25      1     2  2 4 7 12    grade1-25-from-2-4-7-12.card.svg
+       19      2     1  8 9 12 20   grade2-19-from-8-9-12-20.card.svg
+       71      3     2  3 9 10 11   grade3-71-from-3-9-10-11.card.svg
+       22      4     2  2 3 6 9     grade4-22-from-2-3-6-9.card.svg
+       70      4     1  4 11 20 25  grade4-70-from-4-11-20-25.card.svg
+    seed 7
+
+    """
+  with_tool(() => expect_pack("cards --seed 7 --out week", "week", expected))
+}
+
 test "a price can come twice by different ways, and a seed keeps such a pack" with scenarios {
   expected = """
     price  grade  ways  tags       file
